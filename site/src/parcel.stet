@@ -1,0 +1,56 @@
+// The paste is made of equal parcels. Each is a soft disc, which swells if it has a pocket of gas
+// in it.
+import math { pi }
+import ./jar
+import ./point { Point }
+
+pub const bare_radius = 4.0
+
+// The area that a unit of gas takes up.
+const unit_area = 3.0
+
+const gravity = 260.0
+const top_speed = 700.0
+
+// `hollow` is the radius of the pocket, which follows the count of its gas after a short lag.
+// `is_exposed` says whether the parcel was next to the open air when that was last mapped.
+pub data Parcel {
+  at: Point,
+  velocity: Point = Point {},
+  hollow: F64 = 0.0,
+  radius: F64 = bare_radius,
+  is_exposed: Bool = false,
+}
+
+pub fn pocket_radius(units: Int) -> F64 { (F64(units) * unit_area / pi).sqrt() }
+
+// Swells or shrinks toward the size that `units` of gas need. The paste keeps its area, so it
+// stretches thinner round a larger pocket.
+pub fn Parcel.fit(edit self, units: Int, seconds: F64) {
+  @hollow += (pocket_radius(units) - @hollow).clamp(-45.0 * seconds, 30.0 * seconds)
+  @radius = (@hollow * @hollow + bare_radius * bare_radius).sqrt()
+}
+
+pub fn Parcel.gap_to(self, other: Parcel) -> F64 { @at.distance(other.at) - @radius - other.radius }
+
+pub fn Parcel.fall(edit self, seconds: F64) {
+  @velocity.x = @velocity.x.clamp(-top_speed, top_speed)
+  @velocity.y = (@velocity.y + gravity * seconds).clamp(-top_speed, top_speed)
+  @at.x = (@at.x + @velocity.x * seconds).clamp(-jar.counter_reach, jar.counter_reach)
+  @at.y += @velocity.y * seconds
+}
+
+// Keeps the parcel out of the glass and the counter, and makes it stick to them.
+pub fn Parcel.cling(edit self, seconds: F64) {
+  clearance = jar.clearance(@at)
+  gap = clearance.distance - @radius
+  if gap > 4.0 { return }
+
+  @velocity *= 1.0 - 45.0 * seconds
+  if gap > 0.0 {
+    @velocity -= clearance.direction * (900.0 * gap * seconds)
+  } else {
+    @at -= clearance.direction * gap
+    @velocity -= clearance.direction * min(0.0, @velocity.dot(clearance.direction))
+  }
+}

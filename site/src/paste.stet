@@ -1,0 +1,44 @@
+// The body of the starter: all its parcels, and the strands between them.
+import random { Rng }
+import ./jar
+import ./parcel { Parcel }
+import ./point { Point }
+import ./strands { Strand }
+
+pub const parcel_count = 850
+
+// Everything moves in ticks of this many seconds.
+pub const tick: F64 = 1.0 / 60.0
+
+// The strands are stiff, and would fly apart if they moved a whole tick at once.
+const steps_in_a_tick = 6
+
+pub data Paste { parcels: List<Parcel>, strands: List<Strand> = [] }
+
+// Paste that lies in rough rows at the bottom of the jar.
+pub fn Paste.new(edit rng: Rng) -> Paste {
+  var parcels = List<Parcel>(), place = 0
+  while parcels.size < parcel_count {
+    (row, column) = (place / 36, place % 36)
+    x = (F64(column) - 17.75 + F64(row % 2) / 2.0) * 8.2 + rng.float() - 0.5
+    at = Point(x, jar.floor - 4.0 - F64(row) * 6.8)
+    if jar.clearance(at).distance > 3.5 { parcels.push(Parcel { at }) }
+    place += 1
+  }
+
+  Paste { parcels }
+}
+
+// Moves the paste on by a tick.
+pub fn Paste.flow(edit self, gluten: F64) {
+  strands.tie(edit @strands, @parcels)
+  strands.age(edit @strands, @parcels, gluten, tick)
+  seconds = tick / F64(steps_in_a_tick)
+  for _ in 0..steps_in_a_tick {
+    strands.tug(@strands, edit @parcels, seconds)
+    for edit parcel in @parcels {
+      parcel.cling(seconds)
+      parcel.fall(seconds)
+    }
+  }
+}
