@@ -1,5 +1,6 @@
 // A map of where the open air reaches, on a grid. Its edge is the surface of the paste. The same
 // map decides what's drawn as the surface and which pockets are next to the air.
+import math { tau }
 import ./jar
 import ./parcel { Parcel }
 import ./point { Point }
@@ -16,6 +17,7 @@ const blur = 8.0
 // Paste counts as solid where it's at least this thick.
 const solid = 0.8
 
+const compass: List<Point> = List.filled_by(8, i => Point.toward(F64(i) * tau / 8.0))
 const is_wall: List<Bool> = List.filled_by(columns * rows, node => is_in_glass(position(node)))
 
 pub type Air { thickness: List<F64>, pub readonly is_open: List<Bool> }
@@ -68,6 +70,11 @@ fn flood(thickness: [F64]) -> List<Bool> {
 
 pub fn Air.reaches(self, point: Point) -> Bool {
   @is_open[row_at(point.y) * columns + column_at(point.x)]
+}
+
+// Whether there's open air just outside a parcel, on any side.
+pub fn Air.touches(self, parcel: Parcel) -> Bool {
+  compass.any(direction => @reaches(parcel.at + direction * (parcel.radius + 6.0)))
 }
 
 // Whether a node is drawn as paste. That includes the gaps that are sealed inside it.

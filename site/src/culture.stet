@@ -13,9 +13,9 @@ pub table Flour | label: Str  | gluten: F64 | vigor: F64 {
 
 // `pace` is how fast everything lives, and `solubility` is how many units can stay dissolved.
 pub table Warmth | label: Str | pace: F64 | solubility: Int {
-  cool           | "Cool"     | 0.55      | 5000
-  mild           | "Mild"     | 1.0       | 3000
-  warm           | "Warm"     | 1.5       | 1800
+  cool           | "Cool"     | 0.55      | 3200
+  mild           | "Mild"     | 1.0       | 1600
+  warm           | "Warm"     | 1.5       | 1000
 }
 
 pub type Age = young | lively | ripe | sour

@@ -1,0 +1,16 @@
+import ./batches { aged }
+
+test "the first gas stays dissolved, and the paste stays at the rubber band" {
+  starter = aged(1)
+  expect starter.gas.dissolved > 1000 and starter.gas.trapped() == 0
+  expect starter.rise().is_near(1.0, 0.03)
+}
+
+test "pockets lift the paste by about the room that their gas takes" {
+  starter = aged(5)
+  expect starter.gas.pocket_count() > 100
+
+  // A unit has an area of 3, and the jar is 300 wide. Discs don't pack quite tightly.
+  lift = (starter.rise() - 1.0) * flat_depth
+  expect 0.9 < lift / (F64(starter.gas.trapped()) / 100.0) < 1.2
+}
