@@ -1,0 +1,56 @@
+// The shapes of the pockets. One is round by itself, and flattens where it presses on another.
+import math { tau }
+import ./jar
+import ./parcel { Parcel }
+import ./point { Point }
+import ./starter { Starter }
+
+const spokes: List<Point> = List.filled_by(10, i => Point.toward(F64(i) * tau / 10.0))
+
+// `reach` says how far the pocket goes along each of the spokes.
+pub data Hole { center: Point, radius: F64, reach: List<F64> }
+
+pub fn holes(starter: Starter) -> List<Hole> {
+  parcels = starter.paste.parcels
+  var shapes = List.filled_by(parcels.size, i => Hole(parcels[i], i))
+  for strand in starter.paste.strands {
+    (first, second) = (strand.first, strand.second)
+    if parcels[first].hollow == 0.0 or parcels[second].hollow == 0.0 { continue }
+    shapes[first].press_on(parcels[second], 2.5)
+    shapes[second].press_on(parcels[first], 2.5)
+  }
+
+  shapes.retain(hole => hole.radius > 0.0)
+  shapes
+}
+
+// A buried pocket bulges into the gaps round it, and `quirk` makes each a little lopsided.
+fn Hole.new(parcel: Parcel, quirk: Int) -> Hole {
+  var hole = Hole { center: parcel.at, radius: parcel.hollow, reach: [] }
+  if parcel.hollow == 0.0 { return hole }
+  lean = spokes[quirk % spokes.size]
+  hole.reach = spokes.map(spoke => parcel.hollow * (0.98 + 0.16 * spoke.dot(lean).abs()))
+  glass = jar.clearance(parcel.at)
+  hole.flatten(-glass.direction, glass.distance - 1.0)
+  hole
+}
+
+// Leaves room for a wall of this thickness, along the line where the two pockets meet.
+fn Hole.press_on(edit self, other: Parcel, thickness: F64) {
+  distance = max(@center.distance(other.at), 0.001)
+  middle = (distance + @radius - other.hollow) / 2.0
+  @flatten((other.at - @center) / distance, middle - thickness / 2.0)
+}
+
+fn Hole.flatten(edit self, direction: Point, distance: F64) {
+  for i, edit reach in @reach {
+    facing = spokes[i].dot(direction)
+    if facing > 0.0 { reach = min(reach, max(distance, 0.5) / facing) }
+  }
+}
+
+// The corners of the pocket, shrunk to `scale` and moved by `shift` times its radius.
+pub fn Hole.corners(self, scale: F64 = 1.0, shift: Point = Point {}) -> List<Point> {
+  center = @center + shift * @radius
+  List.filled_by(@reach.size, i => center + spokes[i] * (@reach[i] * scale))
+}

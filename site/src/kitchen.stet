@@ -1,0 +1,34 @@
+// The page's state, and everything that the player can do to it.
+import ./culture { Warmth }
+import ./paste { tick }
+import ./starter { Starter }
+
+pub table Speed | label: Str | hours_a_second: F64 {
+  paused        | "Pause"    | 0.0
+  slow          | "Slow"     | 0.1
+  fast          | "Fast"     | 0.4
+  racing        | "Race"     | 1.0
+}
+
+pub var starter = Starter(Random.below(1_000_000))
+pub var speed = Speed.fast
+
+// The time of day, in hours.
+pub var hour = 8.0
+
+// Time that has passed on the screen, but is still short of a whole tick.
+var seconds_owed = 0.0
+
+// A slow or hidden tab loses time, rather than freezing to catch up.
+pub fn pass(seconds: F64) {
+  @seconds_owed += min(seconds, 3.0 * tick)
+  while @seconds_owed > tick / 2.0 {
+    @seconds_owed -= tick
+    hours = @speed.hours_a_second * tick
+    @hour = (@hour + hours).floor_mod(24.0)
+    @starter.step(hours)
+  }
+}
+
+pub fn set_speed(chosen: Speed) { @speed = chosen }
+pub fn set_warmth(chosen: Warmth) { @starter.warmth = chosen }

@@ -1,0 +1,33 @@
+// Paints the whole picture, from the back to the front.
+import browser
+import ../camera { Camera }
+import ../point { Point }
+import ../starter { Starter }
+import ./brush { Pen }
+import ./dough
+import ./glass
+import ./room
+
+pub fn draw(pen: Pen, starter: Starter, hour: F64) {
+  camera = aim(pen)
+  room.draw(pen, camera.point_under(Point {}), hour)
+  glass.draw_back(pen)
+  dough.draw(pen, starter)
+  glass.draw_front(pen)
+}
+
+// Gives the canvas a pixel for each of the screen's, and sets the pen to the kitchen's units.
+fn aim(pen: Pen) -> Camera {
+  canvas = pen.canvas
+  sharpness = min(window.device_pixel_ratio, 2.0)
+  width = (F64(canvas.client_width) * sharpness).to_int_clamped(1, 8000)
+  height = (F64(canvas.client_height) * sharpness).to_int_clamped(1, 8000)
+  if canvas.width != width { canvas.width = width }
+  if canvas.height != height { canvas.height = height }
+
+  camera = Camera { width: F64(width), height: F64(height) }
+  pen.set_transform(camera.zoom(), 0, 0, camera.zoom(), camera.origin().x, camera.origin().y)
+  pen.line_cap = :round
+  pen.line_join = :round
+  camera
+}
