@@ -1,9 +1,11 @@
 // The shapes of the pockets. One is round by itself, and flattens where it presses on another.
 import math { tau }
+import ./gas { Wall }
 import ./jar
 import ./parcel { Parcel }
 import ./point { Point }
 import ./starter { Starter }
+import ./walls
 
 const spokes: List<Point> = List.filled_by(10, i => Point.toward(F64(i) * tau / 10.0))
 
@@ -15,13 +17,28 @@ pub fn holes(starter: Starter) -> List<Hole> {
   var shapes = List.filled_by(parcels.size, i => Hole(parcels[i], i))
   for strand in starter.paste.strands {
     (first, second) = (strand.first, strand.second)
-    if parcels[first].hollow == 0.0 or parcels[second].hollow == 0.0 { continue }
-    shapes[first].press_on(parcels[second], 2.5)
-    shapes[second].press_on(parcels[first], 2.5)
+    wall = walls.between(parcels, first, second, starter.culture.gluten()) else continue
+    if parcels[first].drains_into == second or parcels[second].drains_into == first { continue }
+    shapes[first].press_on(parcels[second], thickness_of(wall))
+    shapes[second].press_on(parcels[first], thickness_of(wall))
+  }
+
+  for i, parcel in parcels {
+    if parcel.drains_into is some(other) { shapes[i].sink_into(parcels[other]) }
   }
 
   shapes.retain(hole => hole.radius > 0.0)
   shapes
+}
+
+// A wall thins as it nears its limit, so the player can see which will go next.
+fn thickness_of(wall: Wall) -> F64 {
+  0.4 + 3.0 * max(0.0, 1.0 - F64(wall.stretch) / F64(wall.strength))
+}
+
+// A pocket that has just joined another shows as a lobe on its side.
+fn Hole.sink_into(edit self, other: Parcel) {
+  @center = other.at + (@center - other.at).limited_to(other.hollow * 0.7 + @radius * 0.6)
 }
 
 // A buried pocket bulges into the gaps round it, and `quirk` makes each a little lopsided.
@@ -29,7 +46,8 @@ fn Hole.new(parcel: Parcel, quirk: Int) -> Hole {
   var hole = Hole { center: parcel.at, radius: parcel.hollow, reach: [] }
   if parcel.hollow == 0.0 { return hole }
   lean = spokes[quirk % spokes.size]
-  hole.reach = spokes.map(spoke => parcel.hollow * (0.98 + 0.16 * spoke.dot(lean).abs()))
+  (size, bulge) = if parcel.is_exposed { (0.98, 0.04) } else { (1.1, 0.24) }
+  hole.reach = spokes.map(spoke => parcel.hollow * (size + bulge * spoke.dot(lean).abs()))
   glass = jar.clearance(parcel.at)
   hole.flatten(-glass.direction, glass.distance - 1.0)
   hole

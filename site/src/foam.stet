@@ -1,4 +1,4 @@
-// How dissolved gas finds its way into pockets.
+// How dissolved gas finds its way into pockets, and out again.
 import random { Rng }
 import ./gas { Gas }
 import ./jar
@@ -25,7 +25,24 @@ pub fn swell(edit gas: Gas, parcels: [Parcel], units: F64, edit rng: Rng) {
   for pocket, parcel in parcels {
     if gas.pockets[pocket] == 0 { continue }
     due += units * parcel.hollow / all_walls
-    gas.trap(pocket, due.floor().to_int_clamped(0, 1_000_000))
-    due -= due.floor()
+    gas.trap(pocket, take_whole(edit due))
   }
+}
+
+// Every pocket loses this share of its gas back to the paste, and a very large one loses more.
+pub fn leak(edit gas: Gas, share: F64, edit rng: Rng) {
+  var due = rng.float()
+  for pocket in 0..gas.pockets.size {
+    held = F64(gas.pockets[pocket])
+    if held == 0.0 { continue }
+    due += held * share * (1.0 + held / 1200.0)
+    gas.dissolve(pocket, take_whole(edit due))
+  }
+}
+
+// Takes the whole units out of what's due, and leaves the fraction for the next pocket.
+fn take_whole(edit due: F64) -> Size {
+  units = due.floor()
+  due -= units
+  units.to_int_clamped(0, 1_000_000)
 }

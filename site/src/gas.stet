@@ -53,6 +53,17 @@ pub fn Gas.trap(edit self, pocket: Int, units: Size) {
   @pockets[pocket] += moved
 }
 
+// Moves a pocket's gas back into the paste, or as much of it as there is.
+pub fn Gas.dissolve(edit self, pocket: Int, units: Size) {
+  claim @pockets[pocket] == max(0, old @pockets[pocket] - units)
+  claim every other, held in old @pockets { other == pocket or @pockets[other] == held }
+  claim @made == old @made and @escaped == old @escaped
+
+  moved = min(units, @pockets[pocket])
+  @pockets[pocket] -= moved
+  @dissolved += moved
+}
+
 // Lets dissolved gas out to the air, or as much of it as there is.
 pub fn Gas.fizz(edit self, units: Size) {
   claim @escaped == old @escaped + min(units, old @dissolved)

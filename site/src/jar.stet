@@ -24,14 +24,18 @@ pub fn clearance(point: Point) -> Clearance {
   if holds(point) { from_inside(point) } else { from_outside(point) }
 }
 
+fn side_of(point: Point) -> F64 {
+  if point.x < 0.0 { -1.0 } else { 1.0 }
+}
+
 fn from_lip(point: Point) -> Clearance {
-  away = point - Point((half_width + glass / 2.0).copysign(point.x), rim)
+  away = point - Point((half_width + glass / 2.0) * side_of(point), rim)
   length = max(away.length(), 0.001)
   Clearance { direction: away / length, distance: length - glass / 2.0 }
 }
 
 fn from_inside(point: Point) -> Clearance {
-  side = (1.0).copysign(point.x)
+  side = side_of(point)
   (to_wall, to_floor) = (half_width - point.x.abs(), floor - point.y)
   if to_wall < corner and to_floor < corner {
     inward = Point(side * (to_wall - corner), to_floor - corner)
@@ -51,5 +55,5 @@ fn from_outside(point: Point) -> Clearance {
     return Clearance { direction: Point(0.0, -1.0), distance: -point.y }
   }
 
-  Clearance { direction: Point((1.0).copysign(point.x), 0.0), distance: to_wall }
+  Clearance { direction: Point(side_of(point), 0.0), distance: to_wall }
 }

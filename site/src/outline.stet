@@ -36,3 +36,19 @@ fn follow(air: Air, start: Int, edit traced: Set<Int>) -> List<Point> {
 fn turn_right(step: Int) -> Int {
   if step.abs() == 1 { step * columns } else { -step / columns }
 }
+
+// Fills in the creases between parcels, as wet paste would. Points only ever move outward, so the
+// outline never cuts through a pocket.
+pub fn smoothed(take points: List<Point>) -> List<Point> {
+  for _ in 0..10 {
+    for i in 0..points.size {
+      before = points[(i + points.size - 1) % points.size]
+      after = points[(i + 1) % points.size]
+      middle = (before + after) / 2.0
+      outward = Point(after.y - before.y, before.x - after.x)
+      if (middle - points[i]).dot(outward) > 0.0 { points[i] = middle }
+    }
+  }
+
+  points
+}

@@ -7,19 +7,21 @@ import ./point { Point }
 pub const bare_radius = 4.0
 
 // The area that a unit of gas takes up.
-const unit_area = 3.0
+const unit_area = 3.3
 
-const gravity = 260.0
+const gravity = 420.0
 const top_speed = 700.0
 
 // `hollow` is the radius of the pocket, which follows the count of its gas after a short lag.
 // `is_exposed` says whether the parcel was next to the open air when that was last mapped.
+// `drains_into` is the pocket that this one has joined, for as long as it takes to shrink away.
 pub data Parcel {
   at: Point,
   velocity: Point = Point {},
   hollow: F64 = 0.0,
   radius: F64 = bare_radius,
   is_exposed: Bool = false,
+  drains_into: Int? = none,
 }
 
 pub fn pocket_radius(units: Int) -> F64 { (F64(units) * unit_area / pi).sqrt() }
@@ -29,6 +31,7 @@ pub fn pocket_radius(units: Int) -> F64 { (F64(units) * unit_area / pi).sqrt() }
 pub fn Parcel.fit(edit self, units: Int, seconds: F64) {
   @hollow += (pocket_radius(units) - @hollow).clamp(-45.0 * seconds, 30.0 * seconds)
   @radius = (@hollow * @hollow + bare_radius * bare_radius).sqrt()
+  if units > 0 or @hollow == 0.0 { @drains_into = none }
 }
 
 pub fn Parcel.gap_to(self, other: Parcel) -> F64 { @at.distance(other.at) - @radius - other.radius }
@@ -48,7 +51,8 @@ pub fn Parcel.cling(edit self, seconds: F64) {
 
   @velocity *= 1.0 - 45.0 * seconds
   if gap > 0.0 {
-    @velocity -= clearance.direction * (900.0 * gap * seconds)
+    // The pull fades out at the edge of its range, or a parcel that's held there would chatter.
+    @velocity -= clearance.direction * (1500.0 * min(gap, 4.0 - gap) * seconds)
   } else {
     @at -= clearance.direction * gap
     @velocity -= clearance.direction * min(0.0, @velocity.dot(clearance.direction))

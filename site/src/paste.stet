@@ -29,10 +29,10 @@ pub fn Paste.new(edit rng: Rng) -> Paste {
   Paste { parcels }
 }
 
-// Moves the paste on by a tick.
-pub fn Paste.flow(edit self, gluten: F64) {
+// Moves the paste on by a tick. Strands also relax over the `hours` that pass for the yeast.
+pub fn Paste.flow(edit self, gluten: F64, hours: F64) {
   strands.tie(edit @strands, @parcels)
-  strands.age(edit @strands, @parcels, gluten, tick)
+  strands.age(edit @strands, @parcels, gluten, tick + 10.0 * hours)
   seconds = tick / F64(steps_in_a_tick)
   for _ in 0..steps_in_a_tick {
     strands.tug(@strands, edit @parcels, seconds)

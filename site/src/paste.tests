@@ -3,15 +3,15 @@ fn top(paste: Paste) -> F64 { paste.parcels.map(parcel => parcel.at.y).min() els
 test "paste comes to rest in the jar, a little under half way up" {
   var rng = random.new(1), paste = Paste(edit rng)
   gluten = each(0.0, 1.0)
-  for _ in 0..240 { paste.flow(gluten) }
-  expect paste.parcels.all(parcel => jar.holds(parcel.at) and parcel.velocity.length() < 5.0)
+  for _ in 0..480 { paste.flow(gluten, 0.0) }
+  expect paste.parcels.all(parcel => jar.holds(parcel.at) and parcel.velocity.length() < 2.0)
   expect -185.0 < top(paste) < -160.0
 }
 
 test "a parcel that's thrown at the glass stays on its own side" {
   (x, speed) = each((100.0, 9000.0), (-100.0, -9000.0), (200.0, -9000.0))
   var paste = Paste { parcels: [Parcel { at: Point(x, -200.0), velocity: Point(speed, 0.0) }] }
-  for _ in 0..600 { paste.flow(1.0) }
+  for _ in 0..600 { paste.flow(1.0, 0.0) }
   expect jar.holds(paste.parcels[0].at) == (x.abs() < 150.0)
   expect jar.clearance(paste.parcels[0].at).distance > 3.9
 }

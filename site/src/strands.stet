@@ -5,9 +5,9 @@ import ./parcel { Parcel }
 // Parcels stick together once the gap between them is smaller than this.
 const reach = 3.0
 
-const firmness = 16_000.0
+const firmness = 22_000.0
 const viscosity = 42.0
-const stickiness = 260.0
+const stickiness = 190.0
 
 // `grip` runs from 0 to 1. It builds while a strand rests, and slips while it's stretched. `pull`
 // is the force that the strand has for each unit of stretch.

@@ -9,7 +9,7 @@ import ./brush { Pen, add_blob }
 
 pub fn draw(pen: Pen, starter: Starter) {
   body = Path2D()
-  for points in outline.loops(starter.air) { add_blob(body, points) }
+  for points in outline.loops(starter.air) { add_blob(body, outline.smoothed(points)) }
   pen.fill_style = brush.fade(pen, Point(0.0, -420.0), Point {}, ["#faf0d7", "#ead6a9"])
   pen.fill(body)
   brush.stroke(pen, "#fff8e6", 2.5, body)

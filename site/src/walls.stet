@@ -1,0 +1,63 @@
+// The walls between pockets, and the skin between a pocket and the air: how far each is stretched,
+// and how much it can stand.
+import ./gas { Gas, Wall }
+import ./parcel { Parcel }
+import ./paste { Paste }
+
+// Pockets that are further apart than this have a lump of paste between them, and not a wall.
+pub const widest_gap = 2.0
+
+// Every wall in the paste.
+pub fn find(paste: Paste, gluten: F64) -> List<Wall> {
+  var found = List<Wall>()
+  for strand in paste.strands {
+    if between(paste.parcels, strand.first, strand.second, gluten) is some(wall) {
+      found.push(wall)
+    }
+  }
+
+  found
+}
+
+pub fn between(parcels: [Parcel], first: Int, second: Int, gluten: F64) -> Wall? {
+  if first == second or not share_a_wall(parcels[first], parcels[second]) { return none }
+  stretch = stretch_of(parcels[first], parcels[second])
+  strength = (4.5 + 9.0 * gluten) * luck(first + second)
+  Wall { first, second, stretch: hundredths(stretch), strength: hundredths(strength) }
+}
+
+fn share_a_wall(first: Parcel, second: Parcel) -> Bool {
+  first.hollow > 0.0 and second.hollow > 0.0 and first.gap_to(second) < widest_gap
+}
+
+// A wall is about as wide as the smaller pocket, and spreads as the two are pressed together.
+fn stretch_of(first: Parcel, second: Parcel) -> F64 {
+  min(first.hollow, second.hollow) + min(-first.gap_to(second), 1.0)
+}
+
+// Whether a pocket at the surface has outgrown its skin.
+pub fn bursts(parcel: Parcel, pocket: Int, gluten: F64) -> Bool {
+  parcel.is_exposed and parcel.hollow > (2.0 + 26.0 * gluten) * luck(pocket)
+}
+
+// Paste is never mixed evenly, so some of it is nearly twice as tough as the rest.
+fn luck(place: Int) -> F64 { 0.8 + F64(place * 37 % 71) / 100.0 }
+
+fn hundredths(amount: F64) -> Int { (amount * 100.0).to_int_clamped(0, 100_000) }
+
+// Joins the pockets whose walls have failed, and returns those walls.
+pub fn give_way(edit gas: Gas, walls: [Wall]) -> List<Wall> {
+  claim every pocket, held in old gas.pockets {
+    gas.pockets[pocket] == held or walls.any(wall => wall.borders(pocket) and wall.has_failed())
+  }
+
+  claim gas.made == old gas.made and gas.dissolved == old gas.dissolved
+  claim gas.escaped == old gas.escaped
+
+  var fallen = List<Wall>()
+  for wall in walls {
+    if gas.join(wall) { fallen.push(wall) }
+  }
+
+  fallen
+}
