@@ -5,7 +5,7 @@ import ./point { Point }
 pub const half_width = 150.0
 pub const glass = 10.0
 pub const floor = -14.0
-pub const rim = -384.0
+pub const rim = -372.0
 pub const corner = 34.0
 
 // Spills go no further along the counter than this.

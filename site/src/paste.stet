@@ -1,6 +1,8 @@
-// The body of the starter: all its parcels, and the strands between them.
+// The body of the starter: all its parcels, the strands between them, and the lid that they push
+// on.
 import random { Rng }
 import ./jar
+import ./lid { Lid }
 import ./parcel { Parcel }
 import ./point { Point }
 import ./strands { Strand }
@@ -13,7 +15,7 @@ pub const tick: F64 = 1.0 / 60.0
 // The strands are stiff, and would fly apart if they moved a whole tick at once.
 const steps_in_a_tick = 6
 
-pub data Paste { parcels: List<Parcel>, strands: List<Strand> = [] }
+pub data Paste { parcels: List<Parcel>, strands: List<Strand> = [], lid: Lid = Lid {} }
 
 // Paste that lies in rough rows at the bottom of the jar.
 pub fn Paste.new(edit rng: Rng) -> Paste {
@@ -36,9 +38,14 @@ pub fn Paste.flow(edit self, gluten: F64, hours: F64) {
   seconds = tick / F64(steps_in_a_tick)
   for _ in 0..steps_in_a_tick {
     strands.tug(@strands, edit @parcels, seconds)
+    @lid.press_on(edit @parcels, seconds)
+    @lid.swing(seconds)
     for edit parcel in @parcels {
       parcel.cling(seconds)
       parcel.fall(seconds)
     }
   }
 }
+
+// How many parcels have gone over the rim and down the outside.
+pub fn Paste.spilled(self) -> Int { @parcels.count(parcel => jar.is_spilled(parcel.at)) }

@@ -1,4 +1,4 @@
-import ./batches { aged }
+import ./batches { aged, leave }
 
 test "the first gas stays dissolved, and the paste stays at the rubber band" {
   starter = aged(1)
@@ -27,4 +27,19 @@ test "a batch that's left alone joins its pockets, bursts them and sinks" {
 
   expect joins > 30 and 3000 < vented < starter.gas.escaped
   expect starter.rise() < 1.3
+}
+
+test "a lively batch lifts its lid and creeps down the glass" {
+  var starter = aged(5, seed: each(1, 2, 3))
+  expect starter.paste.lid.angle < 0.001 and starter.paste.spilled() == 0
+  leave(edit starter, 3)
+  expect starter.culture.age() == :lively and starter.paste.lid.angle > 0.05
+  leave(edit starter, 5)
+  expect starter.paste.spilled() > 15
+}
+
+test "in a cool kitchen it stays in the jar" {
+  var starter = Starter { ..Starter(1), warmth: :cool }
+  leave(edit starter, 24)
+  expect starter.paste.spilled() == 0
 }

@@ -1,10 +1,12 @@
 // The jar, in two layers that go behind the paste and in front of it.
 import browser
 import ../jar { corner, floor, glass, half_width, rim }
+import ../lid { Lid, hinge, length }
 import ../point { Point }
 import ../starter { flat_depth }
 import ./brush { Pen, box, fade, line }
 
+const wire = "#b7bfbd"
 const outside: F64 = half_width + glass
 
 // The space inside the jar.
@@ -48,7 +50,25 @@ fn draw_marks(pen: Pen) {
   box(pen, "#ffffff40", -outside, band - 2.0, 2.0 * outside, 1.2)
   for (rise, label) in [(1.5, "1½×"), (2.0, "2×")] {
     y = floor - flat_depth * rise
-    line(pen, "#142c2cc0", 2.0, Point(128.0, y), Point(147.0, y))
-    brush.write(pen, "#142c2ce0", 17, label, Point(106.0, y))
+    line(pen, "#fffdf5", 2.5, Point(126.0, y), Point(148.0, y))
+    box(pen, "#fffdf5e8", 90.0, y - 10.0, 40.0, 20.0, round: 3.0)
+    brush.write(pen, "#4a3822", 15, label, Point(110.0, y + 1.0))
   }
+}
+
+pub fn draw_lid(pen: Pen, lid: Lid) {
+  pen.save()
+  pen.translate(hinge.x, hinge.y)
+  pen.rotate(-lid.angle)
+  box(pen, "#a9d0c9b0", 26.0, -29.0, length - 52.0, 18.0, round: 9.0)
+  box(pen, "#8fb8b2", 0.0, -19.0, length, 14.0, round: 6.0)
+  box(pen, "#e0703c", 3.0, -6.0, length - 6.0, 6.0, round: 2.0)
+  line(pen, "#f2fffcc0", 2.0, Point(14.0, -15.0), Point(210.0, -15.0))
+  line(pen, "#f2fffca0", 2.0, Point(40.0, -25.0), Point(120.0, -25.0))
+  brush.stroke(pen, wire, 3.0, Path2D("M0 0 L6 -11 H{length} l7 5"))
+  pen.restore()
+
+  brush.stroke(pen, wire, 3.0, Path2D("M{hinge.x} {hinge.y} l2 22 H{outside + 2.0}"))
+  brush.disc(pen, wire, hinge, 6.0)
+  brush.disc(pen, "#4d5756", hinge, 2.5)
 }

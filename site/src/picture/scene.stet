@@ -14,6 +14,7 @@ pub fn draw(pen: Pen, starter: Starter, hour: F64) {
   glass.draw_back(pen)
   dough.draw(pen, starter)
   glass.draw_front(pen)
+  glass.draw_lid(pen, starter.paste.lid)
 }
 
 // Gives the canvas a pixel for each of the screen's, and sets the pen to the kitchen's units.
