@@ -47,6 +47,7 @@ pub fn Parcel.fall(edit self, seconds: F64) {
 pub fn Parcel.cling(edit self, seconds: F64) {
   clearance = jar.clearance(@at)
   gap = clearance.distance - @radius
+  if @at.x.abs() > jar.half_width and gap < 60.0 { @creep(clearance.direction, seconds) }
   if gap > 4.0 { return }
 
   @velocity *= 1.0 - 45.0 * seconds
@@ -57,4 +58,9 @@ pub fn Parcel.cling(edit self, seconds: F64) {
     @at -= clearance.direction * gap
     @velocity -= clearance.direction * min(0.0, @velocity.dot(clearance.direction))
   }
+}
+
+// Paste that has gone over the rim curls in toward the glass, and is in no hurry.
+fn Parcel.creep(edit self, outward: Point, seconds: F64) {
+  @velocity = (@velocity - outward * (330.0 * seconds)) * (1.0 - 5.0 * seconds)
 }

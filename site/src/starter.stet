@@ -7,6 +7,7 @@ import ./gas { Gas }
 import ./jar
 import ./paste { Paste, parcel_count, tick }
 import ./point { Point }
+import ./smears { Smears }
 import ./walls
 
 // How deep the paste is when it has no gas in it. The rubber band round the jar marks this.
@@ -23,6 +24,7 @@ pub data Starter {
   paste: Paste,
   air: Air,
   rng: Rng,
+  smears: Smears = Smears(),
   events: List<Event> = [],
 }
 
@@ -43,6 +45,7 @@ pub fn Starter.step(edit self, hours: F64) {
   @paste.flow(@culture.gluten(), hours)
   @air = Air(@paste.parcels)
   for edit parcel in @paste.parcels { parcel.is_exposed = @air.touches(parcel) }
+  @smears.spread(@paste.parcels, @air)
 }
 
 // Gas that the paste can't keep dissolved comes out in pockets. As the gluten rots, gas leaks back

@@ -2,19 +2,51 @@
 import browser
 import math { tau }
 import ../crumb
+import ../culture { Culture }
+import ../jar
 import ../outline
 import ../point { Point }
+import ../smears { Smears }
 import ../starter { Starter }
 import ./brush { Pen, add_blob }
+import ./glass
 
 pub fn draw(pen: Pen, starter: Starter) {
+  draw_smears(pen, starter.smears)
   body = Path2D()
   for points in outline.loops(starter.air) { add_blob(body, outline.smoothed(points)) }
-  pen.fill_style = brush.fade(pen, Point(0.0, -420.0), Point {}, ["#faf0d7", "#ead6a9"])
+  colors = [shade(starter.culture, 91.0), shade(starter.culture, 80.0)]
+  pen.fill_style = brush.fade(pen, Point(0.0, -420.0), Point {}, [colors[0], colors[1]])
   pen.fill(body)
-  brush.stroke(pen, "#fff8e6", 2.5, body)
+  brush.stroke(pen, shade(starter.culture, 95.0), 2.5, body)
   draw_bran(pen, starter)
   draw_pockets(pen, starter)
+}
+
+// The paste's color at this lightness. Coarser flour is darker, and any flour grays as it sours.
+fn shade(culture: Culture, lightness: F64) -> Text {
+  bran = 1.0 - culture.flour.gluten
+  saturation = (lightness - 12.0) * (0.7 + 0.3 * culture.freshness) * (1.0 - bran * 1.3)
+  "hsl({41.0 - bran * 30.0} {saturation}% {lightness - bran * 48.0}%)"
+}
+
+fn draw_smears(pen: Pen, smears: Smears) {
+  tide = Path2D()
+  tide.move_to(-200, 10)
+  for mark in smears.tide { tide.line_to(mark.x * 1.08, mark.y + 2.0) }
+  tide.line_to(200, 10)
+  pen.save()
+  pen.clip(glass.hollow())
+  brush.fill(pen, "#f3e6c626", tide)
+  brush.stroke(pen, "#f3e6c650", 3.0, tide)
+  pen.restore()
+
+  for (side, lowest) in [(-1.0, smears.left), (1.0, smears.right)] {
+    x = side * (jar.half_width + jar.glass)
+    if lowest > jar.rim {
+      brush.line(pen, "#eee1c2", 7.0, Point(x, jar.rim), Point(x, lowest))
+    }
+  }
 }
 
 // Flecks ride on the parcels, which shows the paste moving even when it has no pockets.
@@ -43,8 +75,8 @@ fn draw_pockets(pen: Pen, starter: Starter) {
     glints.ellipse(glint.x, glint.y, size * 0.62, size * 0.28, -0.75, 0, tau)
   }
 
-  brush.fill(pen, "#b9955a", shadows)
-  brush.fill(pen, "#d2b47c", hollows)
-  brush.fill(pen, "#ddc28e", pools)
+  brush.fill(pen, shade(starter.culture, 52.0), shadows)
+  brush.fill(pen, shade(starter.culture, 63.0), hollows)
+  brush.fill(pen, shade(starter.culture, 68.0), pools)
   brush.fill(pen, "#fffcf0c0", glints)
 }
