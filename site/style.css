@@ -13,7 +13,7 @@ body { margin: 0; background: var(--paper) }
 main { display: grid; grid-template-columns: minmax(0, 1fr) 23rem; height: 100dvh }
 
 .stage { position: relative; min-height: 0; background: #2a4a49 }
-.stage canvas { position: absolute; width: 100%; height: 100% }
+.stage canvas { position: absolute; width: 100%; height: 100%; touch-action: none; cursor: pointer }
 
 .panel {
   display: flex;

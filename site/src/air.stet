@@ -2,7 +2,7 @@
 // map decides what's drawn as the surface and which pockets are next to the air.
 import math { tau }
 import ./jar
-import ./parcel { Parcel }
+import ./parcel { Parcel, thickest_skin }
 import ./point { Point }
 
 pub const columns = 171
@@ -72,9 +72,9 @@ pub fn Air.reaches(self, point: Point) -> Bool {
   @is_open[row_at(point.y) * columns + column_at(point.x)]
 }
 
-// Whether there's open air just outside a parcel, on any side.
+// Whether there's open air no more than a skin away from a parcel, on any side.
 pub fn Air.touches(self, parcel: Parcel) -> Bool {
-  compass.any(direction => @reaches(parcel.at + direction * (parcel.radius + 6.0)))
+  compass.any(direction => @reaches(parcel.at + direction * (parcel.radius + thickest_skin)))
 }
 
 // Whether a node is drawn as paste. That includes the gaps that are sealed inside it.
@@ -89,9 +89,9 @@ pub fn Air.crossing(self, inside: Int, outside: Int) -> Point {
   position(inside) + (position(outside) - position(inside)) * share
 }
 
-// The y at which something that's lowered at `x` first meets paste or glass.
+// The y of the top of the paste in the jar. Looking up from the bottom ignores any loose drops.
 pub fn Air.surface_at(self, x: F64) -> F64 {
-  var node = columns + column_at(x)
-  while @is_open[node] { node += columns }
-  @crossing(node, node - columns).y
+  var node = row_at(0.0) * columns + column_at(x)
+  while not @is_open[node] { node -= columns }
+  @crossing(node + columns, node).y
 }

@@ -1,6 +1,7 @@
 // The page's state, and everything that the player can do to it.
 import ./culture { Warmth }
 import ./paste { tick }
+import ./point { Point }
 import ./starter { Starter }
 
 pub table Speed | label: Str | hours_a_second: F64 {
@@ -32,3 +33,7 @@ pub fn pass(seconds: F64) {
 
 pub fn set_speed(chosen: Speed) { @speed = chosen }
 pub fn set_warmth(chosen: Warmth) { @starter.warmth = chosen }
+
+pub fn aim_at(point: Point) { @starter.hand.aim_at(point) }
+pub fn press() { @starter.hand.press() }
+pub fn release() { @starter.hand.release() }

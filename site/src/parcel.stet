@@ -6,6 +6,9 @@ import ./point { Point }
 
 pub const bare_radius = 4.0
 
+// A pocket with more paste than this over it is buried.
+pub const thickest_skin = 10.0
+
 // The area that a unit of gas takes up.
 const unit_area = 3.3
 
@@ -13,6 +16,7 @@ const gravity = 420.0
 const top_speed = 700.0
 
 // `hollow` is the radius of the pocket, which follows the count of its gas after a short lag.
+// `strain` is the extra stretch that the player is putting on its walls.
 // `is_exposed` says whether the parcel was next to the open air when that was last mapped.
 // `drains_into` is the pocket that this one has joined, for as long as it takes to shrink away.
 pub data Parcel {
@@ -20,6 +24,7 @@ pub data Parcel {
   velocity: Point = Point {},
   hollow: F64 = 0.0,
   radius: F64 = bare_radius,
+  strain: F64 = 0.0,
   is_exposed: Bool = false,
   drains_into: Int? = none,
 }

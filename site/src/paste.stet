@@ -5,6 +5,7 @@ import ./jar
 import ./lid { Lid }
 import ./parcel { Parcel }
 import ./point { Point }
+import ./probe { Probe }
 import ./strands { Strand }
 
 pub const parcel_count = 850
@@ -32,18 +33,33 @@ pub fn Paste.new(edit rng: Rng) -> Paste {
 }
 
 // Moves the paste on by a tick. Strands also relax over the `hours` that pass for the yeast.
-pub fn Paste.flow(edit self, gluten: F64, hours: F64) {
+pub fn Paste.flow(edit self, gluten: F64, hours: F64, probe: Probe? = none) {
   strands.tie(edit @strands, @parcels)
   strands.age(edit @strands, @parcels, gluten, tick + 10.0 * hours)
+  @deaden(gluten)
+  if probe is some(tool) { tool.dimple(edit @parcels, gluten, tick) }
   seconds = tick / F64(steps_in_a_tick)
   for _ in 0..steps_in_a_tick {
     strands.tug(@strands, edit @parcels, seconds)
     @lid.press_on(edit @parcels, seconds)
     @lid.swing(seconds)
+    if probe is some(tool) {
+      tool.draw_gas(edit @parcels, seconds)
+      tool.shove(edit @parcels, seconds)
+    }
+
     for edit parcel in @parcels {
       parcel.cling(seconds)
       parcel.fall(seconds)
     }
+  }
+}
+
+// Old paste has no bounce, and is slow to fill a hole.
+fn Paste.deaden(edit self, gluten: F64) {
+  kept = 1.0 - 0.5 * (1.0 - gluten).powi(3)
+  for edit parcel in @parcels {
+    if not parcel.is_exposed { parcel.velocity *= kept }
   }
 }
 

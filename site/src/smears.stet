@@ -23,10 +23,10 @@ pub fn Smears.spread(edit self, parcels: [Parcel], air: Air) {
 }
 
 test "a smear stays after the paste has gone" {
-  parcels = [Parcel { at: Point(0.0, -300.0), radius: 9.0 }, Parcel { at: Point(164.0, -90.0) }]
+  parcels = [Parcel { at: Point(0.0, -44.0), radius: 30.0 }, Parcel { at: Point(164.0, -90.0) }]
   var smears = Smears()
   smears.spread(parcels, Air(parcels))
   smears.spread([], Air([]))
-  expect smears.tide[10].y.is_near(-310.0, 1.0) and smears.tide[5].y == jar.floor
+  expect smears.tide[10].y.is_near(-75.0, 1.0) and smears.tide[5].y == jar.floor
   expect (smears.left, smears.right) == (jar.rim, -90.0)
 }

@@ -1,7 +1,10 @@
 // The canvas, and the loop that keeps it moving.
 import browser
+import ./camera { Camera }
+import ./jar
 import ./kitchen
 import ./picture/scene
+import ./point { Point }
 
 fn animate(canvas: HTMLCanvasElement) {
   pen = canvas.get_context("2d") else return
@@ -14,8 +17,52 @@ fn animate(canvas: HTMLCanvasElement) {
   }
 }
 
+// The pointer that's working the hand. Any others are ignored until it lifts.
+var holder: Int? = none
+
+fn point_of(event: PointerEvent) -> Point {
+  Camera { width: event.width, height: event.height }.point_under(Point(event.x, event.y))
+}
+
+fn is_over_jar(point: Point) -> Bool { point.x.abs() < jar.half_width + 25.0 and point.y < 0.0 }
+
+fn press(event: PointerEvent) {
+  if event.button != 0 or @holder is not none { return }
+  if is_over_jar(point_of(event)) {
+    @holder = event.id
+    kitchen.aim_at(point_of(event))
+    kitchen.press()
+  }
+}
+
+fn follow(event: PointerEvent) {
+  is_hovering = @holder is none and is_over_jar(point_of(event))
+  if is_hovering or @holder == event.id { kitchen.aim_at(point_of(event)) }
+}
+
+fn let_go() {
+  @holder = none
+  kitchen.release()
+}
+
+// A button that's let go in another window is never reported.
+task let_go_on_leaving {
+  loop {
+    await Window.wait_for(["blur"])
+    let_go()
+  }
+}
+
 pub view Stage() {
   <div class="stage">
-    <canvas role="img" aria-label="A jar of starter" on.mount={await animate(element)}></canvas>
+    <canvas
+      role="img"
+      aria-label="A jar of starter"
+      on.mount={await animate(element)}
+      on.pointerdown={press(event)}
+      on.pointermove={follow(event)}
+      on.pointerup={if @holder == event.id { let_go() }}
+      on.pointercancel={if @holder == event.id { let_go() }}
+    ></canvas>
   </div>
 }

@@ -4,9 +4,11 @@ import ./air { Air }
 import ./culture { Culture, Warmth }
 import ./foam
 import ./gas { Gas }
+import ./hand { Hand }
 import ./jar
 import ./paste { Paste, parcel_count, tick }
 import ./point { Point }
+import ./probe { Probe }
 import ./smears { Smears }
 import ./walls
 
@@ -24,6 +26,7 @@ pub data Starter {
   paste: Paste,
   air: Air,
   rng: Rng,
+  hand: Hand = Hand {},
   smears: Smears = Smears(),
   events: List<Event> = [],
 }
@@ -41,8 +44,49 @@ pub fn Starter.step(edit self, hours: F64) {
   @ferment(hours)
   @join_pockets()
   @burst_skins()
+  probe = @move_hand()
+  if probe is some(tool) { @poke(tool) }
   for pocket, edit parcel in @paste.parcels { parcel.fit(@gas.pockets[pocket], tick) }
-  @paste.flow(@culture.gluten(), hours)
+  @paste.flow(@culture.gluten(), hours, probe: probe)
+  @survey()
+}
+
+// Returns the part of the hand that can meet the paste, or none if the hand is away.
+fn Starter.move_hand(edit self) -> Probe? {
+  @hand.move(@air, @paste.lid.angle, tick)
+  @paste.lid.is_held = @hand.needs_the_lid_open()
+  (probe, gluten) = (@hand.probe(), @culture.gluten())
+  for edit parcel in @paste.parcels {
+    parcel.strain = if @hand.entry is none { 0.0 } else { probe.strain_on(parcel, gluten) }
+  }
+
+  if @hand.needs_the_lid_open() { probe } else { none }
+}
+
+// A poke empties the pockets that it opens, and leaves every other just as it was.
+fn Starter.poke(edit self, probe: Probe) {
+  claim every pocket, held in old @gas.pockets {
+    @gas.pockets[pocket]
+      == if probe.opens(@paste.parcels[pocket], @culture.gluten()) { 0 } else { held }
+  }
+
+  claim @gas.made == old @gas.made and @gas.dissolved == old @gas.dissolved
+
+  // However it tears, it never reaches a pocket that's buried or is more than a skin away.
+  claim every pocket, parcel in @paste.parcels {
+    if not parcel.is_exposed or probe.gap_to(parcel) >= 10.0 {
+      @gas.pockets[pocket] == old @gas.pockets[pocket]
+    }
+  }
+
+  gluten = @culture.gluten()
+  escaped = @gas.escaped
+  @vent(@paste.parcels.map(parcel => probe.opens(parcel, gluten)))
+  if @gas.escaped - escaped > 150 { @hand.stumble() }
+}
+
+// Finds where the air reaches, now that the paste has moved.
+fn Starter.survey(edit self) {
   @air = Air(@paste.parcels)
   for edit parcel in @paste.parcels { parcel.is_exposed = @air.touches(parcel) }
   @smears.spread(@paste.parcels, @air)
@@ -76,6 +120,9 @@ fn Starter.burst_skins(edit self) {
 }
 
 fn Starter.vent(edit self, is_open: [Bool]) {
+  proved require is_open.size == @paste.parcels.size
+  proved require every pocket, parcel in @paste.parcels { parcel.is_exposed or not is_open[pocket] }
+
   for pocket, units in @gas.pockets {
     if is_open[pocket] and units > 0 { @events.push(:vented(@paste.parcels[pocket].at, units)) }
   }
@@ -85,7 +132,7 @@ fn Starter.vent(edit self, is_open: [Bool]) {
 
 // The y of the top of the paste, averaged across the jar.
 pub fn Starter.level(self) -> F64 {
-  List.filled_by(13, i => @air.surface_at(F64(i - 6) * 20.0)).sum() / 13.0
+  List.filled_by(15, i => @air.surface_at(F64(i - 7) * 20.0)).sum() / 15.0
 }
 
 // The depth of the paste, where 1 is flat and 2 has doubled.

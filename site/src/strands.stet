@@ -16,13 +16,13 @@ pub data Strand { first: Int, second: Int, grip: F64 = 0.0, pull: F64 = 0.0 }
 // Lets strands tighten, slip or snap.
 pub fn age(edit strands: List<Strand>, parcels: [Parcel], gluten: F64, seconds: F64) {
   spring = gluten.powi(3)
-  slip = 0.05 + 1.2 * (1.0 - gluten).powi(2)
-  longest = reach + 36.0 * spring
+  slip = 0.02 + 1.4 * (1.0 - gluten).powi(2)
+  longest = reach + 70.0 * spring
   for edit strand in strands {
     gap = parcels[strand.first].gap_to(parcels[strand.second])
-    change = if gap < 1.0 { 0.4 } else { -slip * min(gap, 6.0) }
+    change = if gap < 1.0 { 0.15 } else { -slip * min(gap, 6.0) }
     strand.grip = if gap > longest { 0.0 } else { (strand.grip + change * seconds).clamp(0.0, 1.0) }
-    strand.pull = 1100.0 * spring * strand.grip + (if gap < reach { stickiness } else { 0.0 })
+    strand.pull = 1500.0 * spring * strand.grip + (if gap < reach { stickiness } else { 0.0 })
   }
 
   strands.retain(strand => strand.pull > 0.0)

@@ -32,7 +32,9 @@ fn share_a_wall(first: Parcel, second: Parcel) -> Bool {
 
 // A wall is about as wide as the smaller pocket, and spreads as the two are pressed together.
 fn stretch_of(first: Parcel, second: Parcel) -> F64 {
-  min(first.hollow, second.hollow) + min(-first.gap_to(second), 1.0)
+  min(first.hollow, second.hollow)
+    + min(-first.gap_to(second), 1.0)
+    + min(first.strain, second.strain)
 }
 
 // Whether a pocket at the surface has outgrown its skin.

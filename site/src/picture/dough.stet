@@ -32,9 +32,8 @@ fn shade(culture: Culture, lightness: F64) -> Text {
 
 fn draw_smears(pen: Pen, smears: Smears) {
   tide = Path2D()
-  tide.move_to(-200, 10)
-  for mark in smears.tide { tide.line_to(mark.x * 1.08, mark.y + 2.0) }
-  tide.line_to(200, 10)
+  marks = smears.tide.map(mark => Point(mark.x * 1.15, mark.y + 3.0))
+  add_blob(tide, outline.smoothed(marks + [Point(400.0, 300.0), Point(-400.0, 300.0)]))
   pen.save()
   pen.clip(glass.hollow())
   brush.fill(pen, "#f3e6c626", tide)

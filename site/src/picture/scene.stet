@@ -3,6 +3,7 @@ import browser
 import ../camera { Camera }
 import ../point { Point }
 import ../starter { Starter }
+import ./arm
 import ./brush { Pen }
 import ./dough
 import ./glass
@@ -12,6 +13,7 @@ pub fn draw(pen: Pen, starter: Starter, hour: F64) {
   camera = aim(pen)
   room.draw(pen, camera.point_under(Point {}), hour)
   glass.draw_back(pen)
+  arm.draw(pen, starter.hand)
   dough.draw(pen, starter)
   glass.draw_front(pen)
   glass.draw_lid(pen, starter.paste.lid)

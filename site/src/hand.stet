@@ -1,0 +1,87 @@
+// The player's hand. It comes down from above, hovers over the paste, and pushes in when it's told.
+import ./air { Air }
+import ./jar
+import ./point { Point }
+import ./probe { Probe, finger_radius }
+
+const finger_length = 125.0
+
+// At this y, the hand is out of sight.
+pub const away = -760.0
+
+// The hand goes away after this many seconds with nothing to do.
+const patience = 1.8
+
+// `tip` is where the hand is, and `aim` is where the player wants it. `entry` is the y at which it
+// went into the paste. `push_left` is in seconds, and makes even the quickest click a whole poke.
+pub data Hand {
+  tip: Point = Point(0.0, away),
+  velocity: Point = Point {},
+  aim: Point = Point {},
+  entry: F64? = none,
+  is_down: Bool = false,
+  push_left: F64 = 0.0,
+  seconds_idle: F64 = patience,
+}
+
+pub fn Hand.aim_at(edit self, point: Point) {
+  @aim = Point(point.x.clamp(-108.0, 108.0), point.y)
+  @seconds_idle = 0.0
+}
+
+pub fn Hand.press(edit self) {
+  @is_down = true
+  @push_left = 0.45
+}
+
+pub fn Hand.release(edit self) { @is_down = false }
+
+// When the paste gives way under it, the hand can't help going on for a moment.
+pub fn Hand.stumble(edit self) {
+  if @entry is not none { @push_left = 0.5 }
+}
+
+pub fn Hand.is_pushing(self) -> Bool { @is_down or @push_left > 0.0 }
+fn Hand.is_wanted(self) -> Bool { @is_pushing() or @seconds_idle < patience }
+pub fn Hand.needs_the_lid_open(self) -> Bool { @is_wanted() or @tip.y > -560.0 }
+
+// The arm leans toward the middle of the jar by this angle, to keep the fist clear of the glass.
+pub fn Hand.lean(self) -> F64 { -@tip.x / 480.0 }
+
+pub fn Hand.move(edit self, air: Air, lid_angle: F64, seconds: F64) {
+  surface = air.surface_at(@tip.x)
+  if not @is_pushing() { @entry = none }
+  if @is_pushing() and @entry is none and @tip.y + finger_radius > min(surface, -80.0) {
+    @entry = min(surface, @tip.y + finger_radius)
+  }
+
+  if @entry is some(entry) {
+    // If the paste caves in, the hand follows it down.
+    @entry = max(entry, @brink(air) - 45.0)
+    @push_left -= seconds
+  }
+
+  @seconds_idle = if @is_pushing() { 0.0 } else { @seconds_idle + seconds }
+  goal = if @is_wanted() and lid_angle > 0.9 { @goal(air) } else { Point(@aim.x, away) }
+  is_in_paste = @entry is not none or (not @is_pushing() and @tip.y > @brink(air) - 30.0)
+  top_speed = if is_in_paste { 300.0 } else { 1700.0 }
+  @velocity = ((goal - @tip) * (if @is_pushing() { 14.0 } else { 6.0 })).limited_to(top_speed)
+  @tip += @velocity * seconds
+}
+
+// The hand hovers over the highest paste nearby, or it would sink into the hole that it has made.
+fn Hand.brink(self, air: Air) -> F64 {
+  [-40.0, 0.0, 40.0].map(offset => air.surface_at(@aim.x * 0.9 + offset)).min() else jar.floor
+}
+
+fn Hand.goal(self, air: Air) -> Point {
+  if not @is_pushing() { return Point(@aim.x, @brink(air) - 50.0) }
+  top = @entry else air.surface_at(@tip.x)
+  Point(@aim.x, min(@aim.y.clamp(top + 40.0, top + 85.0), jar.floor - 50.0))
+}
+
+pub fn Hand.probe(self) -> Probe {
+  up = Point(@lean().sin(), -@lean().cos())
+  depth = max(0.0, @tip.y - (@entry else @tip.y))
+  Probe { tip: @tip, base: @tip + up * finger_length, velocity: @velocity, depth }
+}
