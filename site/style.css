@@ -15,7 +15,22 @@ main { display: grid; grid-template-columns: minmax(0, 1fr) 23rem; height: 100dv
 .stage { position: relative; min-height: 0; background: #2a4a49 }
 .stage canvas { position: absolute; width: 100%; height: 100%; touch-action: none; cursor: pointer }
 
+.tools {
+  position: absolute;
+  inset: auto 0 0;
+  display: flex;
+  gap: 0.5rem;
+  justify-content: center;
+  align-items: center;
+  padding: 0.6rem 0.4rem;
+}
+
+.tools > button { background: var(--paper); border-color: transparent }
+.tools > button:hover { background: white }
+.tools .segmented button { padding-inline: 0.8rem }
+
 .panel {
+  background: var(--paper);
   display: flex;
   flex-direction: column;
   gap: 0.85rem;
@@ -31,6 +46,8 @@ h1 { font-size: 1.4rem; font-style: italic; font-weight: 400 }
 .settings { display: grid; grid-template-columns: auto 1fr; gap: 0.4rem 0.8rem; align-items: center }
 .segmented { display: flex; width: auto; background: #eee4cd }
 .segmented button { flex: auto; padding-inline: 0.4rem }
+
+.segmented button[aria-pressed="true"] { background: #2f5452; color: white }
 
 @media (max-width: 760px) and (orientation: portrait) {
   main { display: block; height: auto }

@@ -1,6 +1,22 @@
 // The buttons beside the jar.
+import icons { Icon }
 import ./culture { Warmth }
 import ./kitchen { Speed }
+import ./probe { Tool }
+
+pub view Tools() {
+  <div class="tools" role="group" aria-label="Tools">
+    <div class="segmented">
+      for tool in Tool.all {
+        <button aria-pressed={tool == kitchen.starter.hand.tool} on.click={kitchen.pick_up(tool)}>
+          <Icon name={if tool == :finger { icons.pointer } else { icons.rotate_cw }}/>
+          {tool.label}
+        </button>
+      }
+    </div>
+    <button on.click={kitchen.thump()}><Icon name={icons.hand_fist}/>"Thump"</button>
+  </div>
+}
 
 pub view Settings() {
   <section class="settings" aria-label="Kitchen">

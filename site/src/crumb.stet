@@ -17,7 +17,7 @@ pub fn holes(starter: Starter) -> List<Hole> {
   var shapes = List.filled_by(parcels.size, i => Hole(parcels[i], i))
   for strand in starter.paste.strands {
     (first, second) = (strand.first, strand.second)
-    wall = walls.between(parcels, first, second, starter.culture.gluten()) else continue
+    wall = walls.between(parcels, first, second, starter.toughness()) else continue
     if parcels[first].drains_into == second or parcels[second].drains_into == first { continue }
     shapes[first].press_on(parcels[second], thickness_of(wall))
     shapes[second].press_on(parcels[first], thickness_of(wall))

@@ -2,9 +2,7 @@
 import ./air { Air }
 import ./jar
 import ./point { Point }
-import ./probe { Probe, finger_radius }
-
-const finger_length = 125.0
+import ./probe { Probe, Tool, tool_radius }
 
 // At this y, the hand is out of sight.
 pub const away = -760.0
@@ -15,6 +13,7 @@ const patience = 1.8
 // `tip` is where the hand is, and `aim` is where the player wants it. `entry` is the y at which it
 // went into the paste. `push_left` is in seconds, and makes even the quickest click a whole poke.
 pub data Hand {
+  tool: Tool = :finger,
   tip: Point = Point(0.0, away),
   velocity: Point = Point {},
   aim: Point = Point {},
@@ -51,8 +50,8 @@ pub fn Hand.lean(self) -> F64 { -@tip.x / 480.0 }
 pub fn Hand.move(edit self, air: Air, lid_angle: F64, seconds: F64) {
   surface = air.surface_at(@tip.x)
   if not @is_pushing() { @entry = none }
-  if @is_pushing() and @entry is none and @tip.y + finger_radius > min(surface, -80.0) {
-    @entry = min(surface, @tip.y + finger_radius)
+  if @is_pushing() and @entry is none and @tip.y + tool_radius > min(surface, -80.0) {
+    @entry = min(surface, @tip.y + tool_radius)
   }
 
   if @entry is some(entry) {
@@ -77,11 +76,11 @@ fn Hand.brink(self, air: Air) -> F64 {
 fn Hand.goal(self, air: Air) -> Point {
   if not @is_pushing() { return Point(@aim.x, @brink(air) - 50.0) }
   top = @entry else air.surface_at(@tip.x)
-  Point(@aim.x, min(@aim.y.clamp(top + 40.0, top + 85.0), jar.floor - 50.0))
+  Point(@aim.x, min(@aim.y.clamp(top + 40.0, top + @tool.deepest), jar.floor - 50.0))
 }
 
 pub fn Hand.probe(self) -> Probe {
   up = Point(@lean().sin(), -@lean().cos())
   depth = max(0.0, @tip.y - (@entry else @tip.y))
-  Probe { tip: @tip, base: @tip + up * finger_length, velocity: @velocity, depth }
+  Probe { tool: @tool, tip: @tip, base: @tip + up * @tool.length, velocity: @velocity, depth }
 }

@@ -28,7 +28,7 @@ test "a hand that only hovers touches nothing, and goes away" {
   escaped = starter.gas.escaped
   starter.hand.aim_at(Point(0.0, -50.0))
   rest(edit starter, 90)
-  expect -500.0 < starter.hand.tip.y < starter.level() - finger_radius
+  expect -500.0 < starter.hand.tip.y < starter.level() - tool_radius
   rest(edit starter, 240)
   expect starter.gas.escaped == escaped and starter.paste.lid.angle < 0.01
 }
@@ -42,4 +42,20 @@ test "the quickest click is still a whole poke" {
   expect jar.holds(starter.hand.tip) and starter.hand.tip.y > -150.0
   rest(edit starter, 60)
   expect starter.hand.tip.y < -200.0
+}
+
+test "stirring knocks a lively batch back, and keeps it in the jar" {
+  var starter = aged(6)
+  trapped = starter.gas.trapped()
+  starter.hand.tool = :spoon
+  starter.hand.press()
+  for moment in 0..360 {
+    starter.hand.aim_at(Point(0.0, -170.0) + Point.toward(F64(moment) / 12.0) * 100.0)
+    starter.step(0.0)
+  }
+
+  starter.hand.release()
+  rest(edit starter, 150)
+  expect starter.gas.trapped() < trapped / 2 and starter.rise() < 1.5
+  expect starter.paste.spilled() < 20
 }

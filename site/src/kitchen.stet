@@ -2,6 +2,7 @@
 import ./culture { Warmth }
 import ./paste { tick }
 import ./point { Point }
+import ./probe { Tool }
 import ./starter { Starter }
 
 pub table Speed | label: Str | hours_a_second: F64 {
@@ -34,6 +35,8 @@ pub fn pass(seconds: F64) {
 pub fn set_speed(chosen: Speed) { @speed = chosen }
 pub fn set_warmth(chosen: Warmth) { @starter.warmth = chosen }
 
+pub fn pick_up(tool: Tool) { @starter.hand.tool = tool }
+pub fn thump() { @starter.thump() }
 pub fn aim_at(point: Point) { @starter.hand.aim_at(point) }
 pub fn press() { @starter.hand.press() }
 pub fn release() { @starter.hand.release() }

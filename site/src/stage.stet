@@ -1,6 +1,7 @@
 // The canvas, and the loop that keeps it moving.
 import browser
 import ./camera { Camera }
+import ./controls
 import ./jar
 import ./kitchen
 import ./picture/scene
@@ -32,6 +33,8 @@ fn press(event: PointerEvent) {
     @holder = event.id
     kitchen.aim_at(point_of(event))
     kitchen.press()
+  } else if point_of(event).y > -36.0 {
+    kitchen.thump()
   }
 }
 
@@ -64,5 +67,6 @@ pub view Stage() {
       on.pointerup={if @holder == event.id { let_go() }}
       on.pointercancel={if @holder == event.id { let_go() }}
     ></canvas>
+    <controls.Tools/>
   </div>
 }

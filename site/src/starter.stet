@@ -18,7 +18,7 @@ pub const flat_depth = 163.0
 // Something that the player should see or hear.
 pub type Event = joined(units: Int) | vented(at: Point, units: Int)
 
-// `events` has what happened in the latest tick.
+// `jolt` is 1 at a thump, and soon dies away. `events` has what happened in the latest tick.
 pub data Starter {
   culture: Culture = Culture {},
   warmth: Warmth = :mild,
@@ -27,6 +27,7 @@ pub data Starter {
   air: Air,
   rng: Rng,
   hand: Hand = Hand {},
+  jolt: F64 = 0.0,
   smears: Smears = Smears(),
   events: List<Event> = [],
 }
@@ -49,7 +50,19 @@ pub fn Starter.step(edit self, hours: F64) {
   for pocket, edit parcel in @paste.parcels { parcel.fit(@gas.pockets[pocket], tick) }
   @paste.flow(@culture.gluten(), hours, probe: probe)
   @survey()
+  @jolt = max(0.0, @jolt - 2.5 * tick)
 }
+
+// A thump moves no gas by itself. It shakes the walls and skins, and the weakest of them then fail.
+pub fn Starter.thump(edit self) {
+  if @jolt > 0.5 { return }
+  @jolt = 1.0
+  @paste.lid.spin += 0.9
+  for edit parcel in @paste.parcels { parcel.velocity += Point(@rng.float() - 0.5, -0.6) * 220.0 }
+}
+
+// The strength that walls and skins have just now.
+pub fn Starter.toughness(self) -> F64 { @culture.gluten() * (1.0 - 0.55 * @jolt) }
 
 // Returns the part of the hand that can meet the paste, or none if the hand is away.
 fn Starter.move_hand(edit self) -> Probe? {
@@ -106,7 +119,7 @@ fn Starter.ferment(edit self, hours: F64) {
 }
 
 fn Starter.join_pockets(edit self) {
-  for wall in walls.give_way(edit @gas, walls.find(@paste, @culture.gluten())) {
+  for wall in walls.give_way(edit @gas, walls.find(@paste, @toughness())) {
     emptied = if @gas.pockets[wall.first] == 0 { wall.first } else { wall.second }
     filled = wall.first + wall.second - emptied
     @paste.parcels[emptied].drains_into = filled
@@ -115,8 +128,8 @@ fn Starter.join_pockets(edit self) {
 }
 
 fn Starter.burst_skins(edit self) {
-  gluten = @culture.gluten()
-  @vent(List.filled_by(@paste.parcels.size, i => walls.bursts(@paste.parcels[i], i, gluten)))
+  toughness = @toughness()
+  @vent(List.filled_by(@paste.parcels.size, i => walls.bursts(@paste.parcels[i], i, toughness)))
 }
 
 fn Starter.vent(edit self, is_open: [Bool]) {

@@ -1,4 +1,4 @@
-import ./batches { aged, leave }
+import ./batches { aged, leave, rest }
 
 test "the first gas stays dissolved, and the paste stays at the rubber band" {
   starter = aged(1)
@@ -42,4 +42,14 @@ test "in a cool kitchen it stays in the jar" {
   var starter = Starter { ..Starter(1), warmth: :cool }
   leave(edit starter, 24)
   expect starter.paste.spilled() == 0
+}
+
+test "a thump breaks the weakest walls, and the rest hold" {
+  var starter = aged(7)
+  rest(edit starter, 120)
+  before = starter.gas.pocket_count()
+  starter.thump()
+  expect starter.gas.pocket_count() == before
+  rest(edit starter, 60)
+  expect before / 2 < starter.gas.pocket_count() < before - 10
 }

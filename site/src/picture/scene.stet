@@ -12,11 +12,20 @@ import ./room
 pub fn draw(pen: Pen, starter: Starter, hour: F64) {
   camera = aim(pen)
   room.draw(pen, camera.point_under(Point {}), hour)
+  if not Window.matches_media("(prefers-reduced-motion: reduce)") { rattle(pen, starter.jolt) }
   glass.draw_back(pen)
-  arm.draw(pen, starter.hand)
+  arm.draw(pen, starter.hand, 1.0)
   dough.draw(pen, starter)
+
+  // A buried tool shows faintly through the paste, so that the player doesn't lose it.
+  arm.draw(pen, starter.hand, 0.55)
   glass.draw_front(pen)
   glass.draw_lid(pen, starter.paste.lid)
+}
+
+fn rattle(pen: Pen, jolt: F64) {
+  pen.translate(0, -14.0 * jolt * (jolt * 9.4).sin().abs())
+  pen.rotate(0.018 * jolt * (jolt * 15.7).sin())
 }
 
 // Gives the canvas a pixel for each of the screen's, and sets the pen to the kitchen's units.
