@@ -1,6 +1,6 @@
 // The buttons beside the jar.
 import icons { Icon }
-import ./culture { Warmth }
+import ./culture { Flour, Warmth }
 import ./kitchen { Speed }
 import ./probe { Tool }
 
@@ -15,6 +15,9 @@ pub view Tools() {
       }
     </div>
     <button on.click={kitchen.thump()}><Icon name={icons.hand_fist}/>"Thump"</button>
+    <button disabled={kitchen.starter.is_being_fed()} on.click={kitchen.feed()}>
+      <Icon name={icons.wheat}/>"Feed"
+    </button>
   </div>
 }
 
@@ -34,6 +37,13 @@ pub view Settings() {
           on.click={kitchen.set_warmth(warmth)}
         >
           {warmth.label}
+        </button>
+      }
+    </Choices>
+    <Choices label="Next feed">
+      for flour in Flour.all {
+        <button aria-pressed={flour == kitchen.next_flour} on.click={kitchen.choose_flour(flour)}>
+          {flour.label}
         </button>
       }
     </Choices>

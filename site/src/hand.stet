@@ -35,9 +35,11 @@ pub fn Hand.press(edit self) {
 
 pub fn Hand.release(edit self) { @is_down = false }
 
-// When the paste gives way under it, the hand can't help going on for a moment.
+// When the paste gives way under it, the hand can't help going on further.
 pub fn Hand.stumble(edit self) {
-  if @entry is not none { @push_left = 0.5 }
+  entry = @entry else return
+  @entry = max(entry, @tip.y + 25.0)
+  @push_left = 0.6
 }
 
 pub fn Hand.is_pushing(self) -> Bool { @is_down or @push_left > 0.0 }
@@ -76,7 +78,7 @@ fn Hand.brink(self, air: Air) -> F64 {
 fn Hand.goal(self, air: Air) -> Point {
   if not @is_pushing() { return Point(@aim.x, @brink(air) - 50.0) }
   top = @entry else air.surface_at(@tip.x)
-  Point(@aim.x, min(@aim.y.clamp(top + 40.0, top + @tool.deepest), jar.floor - 50.0))
+  Point(@aim.x, min(@aim.y.clamp(top + 60.0, top + @tool.deepest), jar.floor - 50.0))
 }
 
 pub fn Hand.probe(self) -> Probe {

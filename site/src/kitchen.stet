@@ -1,5 +1,5 @@
 // The page's state, and everything that the player can do to it.
-import ./culture { Warmth }
+import ./culture { Flour, Warmth }
 import ./paste { tick }
 import ./point { Point }
 import ./probe { Tool }
@@ -14,6 +14,7 @@ pub table Speed | label: Str | hours_a_second: F64 {
 
 pub var starter = Starter(Random.below(1_000_000))
 pub var speed = Speed.fast
+pub var next_flour = Flour.white
 
 // The time of day, in hours.
 pub var hour = 8.0
@@ -26,7 +27,7 @@ pub fn pass(seconds: F64) {
   @seconds_owed += min(seconds, 3.0 * tick)
   while @seconds_owed > tick / 2.0 {
     @seconds_owed -= tick
-    hours = @speed.hours_a_second * tick
+    hours = if @starter.is_being_fed() { 0.0 } else { @speed.hours_a_second * tick }
     @hour = (@hour + hours).floor_mod(24.0)
     @starter.step(hours)
   }
@@ -34,6 +35,9 @@ pub fn pass(seconds: F64) {
 
 pub fn set_speed(chosen: Speed) { @speed = chosen }
 pub fn set_warmth(chosen: Warmth) { @starter.warmth = chosen }
+
+pub fn choose_flour(chosen: Flour) { @next_flour = chosen }
+pub fn feed() { @starter.feed(@next_flour) }
 
 pub fn pick_up(tool: Tool) { @starter.hand.tool = tool }
 pub fn thump() { @starter.thump() }

@@ -14,6 +14,7 @@ const unit_area = 3.3
 
 const gravity = 420.0
 const top_speed = 700.0
+const falling_speed = 420.0
 
 // `hollow` is the radius of the pocket, which follows the count of its gas after a short lag.
 // `strain` is the extra stretch that the player is putting on its walls.
@@ -43,7 +44,7 @@ pub fn Parcel.gap_to(self, other: Parcel) -> F64 { @at.distance(other.at) - @rad
 
 pub fn Parcel.fall(edit self, seconds: F64) {
   @velocity.x = @velocity.x.clamp(-top_speed, top_speed)
-  @velocity.y = (@velocity.y + gravity * seconds).clamp(-top_speed, top_speed)
+  @velocity.y = (@velocity.y + gravity * seconds).clamp(-top_speed, falling_speed)
   @at.x = (@at.x + @velocity.x * seconds).clamp(-jar.counter_reach, jar.counter_reach)
   @at.y += @velocity.y * seconds
 }

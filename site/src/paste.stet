@@ -10,6 +10,9 @@ import ./strands { Strand }
 
 pub const parcel_count = 850
 
+// A feed keeps this many of the old parcels.
+pub const parcels_kept = 250
+
 // Everything moves in ticks of this many seconds.
 pub const tick: F64 = 1.0 / 60.0
 
@@ -65,3 +68,25 @@ fn Paste.deaden(edit self, gluten: F64) {
 
 // How many parcels have gone over the rim and down the outside.
 pub fn Paste.spilled(self) -> Int { @parcels.count(parcel => jar.is_spilled(parcel.at)) }
+
+// Scoops out everything but the bottom of the jar, spills and all, and lines up the same number of
+// fresh parcels overhead to pour in. It returns whether each parcel was replaced.
+pub fn Paste.refresh(edit self, edit rng: Rng) -> List<Bool> {
+  order = List
+    .filled_by(@parcels.size, i => i)
+    .sorted_by(i => (not jar.holds(@parcels[i].at), -@parcels[i].at.y))
+  var is_replaced = List.filled(@parcels.size, false)
+  for place, i in order[parcels_kept..] {
+    is_replaced[i] = true
+    @parcels[i] = Parcel { at: in_stream(place) + rng.float(), velocity: Point(0.0, 300.0) }
+  }
+
+  @strands.retain(strand => not is_replaced[strand.first] and not is_replaced[strand.second])
+  is_replaced
+}
+
+// The stream is seven parcels wide, and wavers as if it were poured by hand.
+fn in_stream(place: Int) -> Point {
+  (row, column) = (F64(place / 7), F64(place % 7 - 3))
+  Point(column * 7.6 + 24.0 * (row / 9.0).sin(), -720.0 - row * 7.6 - column * column)
+}

@@ -1,12 +1,12 @@
 // A jar of starter: its culture, its paste and its gas, and how they move on together.
 import random { Rng }
 import ./air { Air }
-import ./culture { Culture, Warmth }
+import ./culture { Culture, Flour, Warmth }
 import ./foam
 import ./gas { Gas }
 import ./hand { Hand }
 import ./jar
-import ./paste { Paste, parcel_count, tick }
+import ./paste { Paste, parcel_count, parcels_kept, tick }
 import ./point { Point }
 import ./probe { Probe }
 import ./smears { Smears }
@@ -15,10 +15,13 @@ import ./walls
 // How deep the paste is when it has no gas in it. The rubber band round the jar marks this.
 pub const flat_depth = 163.0
 
+pub const pour_seconds = 3.4
+
 // Something that the player should see or hear.
 pub type Event = joined(units: Int) | vented(at: Point, units: Int)
 
-// `jolt` is 1 at a thump, and soon dies away. `events` has what happened in the latest tick.
+// `jolt` is 1 at a thump, and soon dies away. `pour_left` is the seconds until a feed is over.
+// `events` has what happened in the latest tick.
 pub data Starter {
   culture: Culture = Culture {},
   warmth: Warmth = :mild,
@@ -28,6 +31,7 @@ pub data Starter {
   rng: Rng,
   hand: Hand = Hand {},
   jolt: F64 = 0.0,
+  pour_left: F64 = 0.0,
   smears: Smears = Smears(),
   events: List<Event> = [],
 }
@@ -51,10 +55,28 @@ pub fn Starter.step(edit self, hours: F64) {
   @paste.flow(@culture.gluten(), hours, probe: probe)
   @survey()
   @jolt = max(0.0, @jolt - 2.5 * tick)
+  @pour_left = max(0.0, @pour_left - tick)
+}
+
+pub fn Starter.is_being_fed(self) -> Bool { @pour_left > 0.0 }
+
+// Swaps most of the paste for fresh. The gas in what's thrown away is counted as escaped.
+pub fn Starter.feed(edit self, flour: Flour) {
+  claim @gas.made == old @gas.made
+
+  if @is_being_fed() { return }
+  @gas.vent(@paste.refresh(edit @rng))
+  @gas.fizz(@gas.dissolved * (parcel_count - parcels_kept) / parcel_count)
+  @culture.feed(flour)
+  @smears = Smears()
+  @pour_left = pour_seconds
+  @survey()
 }
 
 // A thump moves no gas by itself. It shakes the walls and skins, and the weakest of them then fail.
 pub fn Starter.thump(edit self) {
+  claim identical(@gas, old @gas)
+
   if @jolt > 0.5 { return }
   @jolt = 1.0
   @paste.lid.spin += 0.9
@@ -67,7 +89,7 @@ pub fn Starter.toughness(self) -> F64 { @culture.gluten() * (1.0 - 0.55 * @jolt)
 // Returns the part of the hand that can meet the paste, or none if the hand is away.
 fn Starter.move_hand(edit self) -> Probe? {
   @hand.move(@air, @paste.lid.angle, tick)
-  @paste.lid.is_held = @hand.needs_the_lid_open()
+  @paste.lid.is_held = @hand.needs_the_lid_open() or @is_being_fed()
   (probe, gluten) = (@hand.probe(), @culture.gluten())
   for edit parcel in @paste.parcels {
     parcel.strain = if @hand.entry is none { 0.0 } else { probe.strain_on(parcel, gluten) }
@@ -95,14 +117,14 @@ fn Starter.poke(edit self, probe: Probe) {
   gluten = @culture.gluten()
   escaped = @gas.escaped
   @vent(@paste.parcels.map(parcel => probe.opens(parcel, gluten)))
-  if @gas.escaped - escaped > 150 { @hand.stumble() }
+  if gluten < 0.42 and @gas.escaped - escaped > 20 { @hand.stumble() }
 }
 
 // Finds where the air reaches, now that the paste has moved.
 fn Starter.survey(edit self) {
   @air = Air(@paste.parcels)
   for edit parcel in @paste.parcels { parcel.is_exposed = @air.touches(parcel) }
-  @smears.spread(@paste.parcels, @air)
+  if not @is_being_fed() { @smears.spread(@paste.parcels, @air) }
 }
 
 // Gas that the paste can't keep dissolved comes out in pockets. As the gluten rots, gas leaks back

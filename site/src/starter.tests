@@ -53,3 +53,23 @@ test "a thump breaks the weakest walls, and the rest hold" {
   rest(edit starter, 60)
   expect before / 2 < starter.gas.pocket_count() < before - 10
 }
+
+test "a feed clears up the spills and refills the jar, and the batch rises again" {
+  var starter = aged(24)
+  expect starter.paste.spilled() > 0
+  starter.feed(:white)
+  rest(edit starter, 300)
+  expect starter.paste.parcels.all(parcel => jar.holds(parcel.at))
+  expect 0.97 < starter.rise() < 1.25
+  leave(edit starter, 7)
+  expect starter.rise() > 2.0
+}
+
+test "a second feed during the pour does nothing" {
+  var starter = aged(3)
+  starter.feed(:rye)
+  rest(edit starter, 60)
+  (culture, escaped) = (starter.culture, starter.gas.escaped)
+  starter.feed(:white)
+  expect starter.culture == culture and starter.gas.escaped == escaped
+}
