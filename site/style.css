@@ -49,6 +49,23 @@ h1 { font-size: 1.4rem; font-style: italic; font-weight: 400 }
 
 .segmented button[aria-pressed="true"] { background: #2f5452; color: white }
 
+h2 { display: flex; justify-content: space-between; align-items: baseline; font-size: 1.1rem }
+h2 span { font: 400 0.9rem var(--font-sans); font-variant-numeric: tabular-nums }
+
+.condition h2 { font-size: 1.65rem; color: var(--primary-text) }
+.condition p { min-height: 2lh; font-size: 0.92rem }
+
+.figures { display: grid; grid-template-columns: repeat(3, 1fr); gap: 0 }
+.figures dd { margin: 0; font-size: 1.05rem; font-variant-numeric: tabular-nums; white-space: nowrap }
+.condition .figures { grid-template-columns: 1.4fr 1fr 1fr 0.8fr }
+
+.dissolved { --hue: #4f9490 }
+.trapped { --hue: #d6a040 }
+.escaped { --hue: #b5543a }
+.bar { display: flex; height: 0.7rem; margin: 0.5rem 0; overflow: hidden; border-radius: 1rem }
+.bar span { background: var(--hue) }
+.gas dt::before { content: "● " / ""; color: var(--hue) }
+
 @media (max-width: 760px) and (orientation: portrait) {
   main { display: block; height: auto }
   .stage { height: min(68svh, 140vw) }

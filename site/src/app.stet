@@ -1,5 +1,6 @@
 // A jar of sourdough starter to prod, stir and thump.
 import ./controls
+import ./readings
 import ./stage { Stage }
 
 view Page() {
@@ -7,7 +8,9 @@ view Page() {
     <Stage/>
     <div class="panel">
       <h1>"Poking the Sourdough Starter"</h1>
+      <readings.Condition/>
       <controls.Settings/>
+      <readings.GasCount/>
     </div>
   </main>
 }

@@ -19,11 +19,91 @@ fn shows_paste(tab: BrowserTab, x: F64, y: F64) -> Bool {
   color.r > color.g
 }
 
+fn figure(tab: BrowserTab, label: Str) -> Text {
+  place = tab.texts(css(".figures dt")).find_where(text => text.ends_with(label))
+  tab.texts(css(".figures dd"))[place else panic("no such figure")]
+}
+
+fn number(tab: BrowserTab, label: Str) -> Int {
+  figure(tab, label).replace(",", "").to_int() else panic("not a number")
+}
+
+fn is_all_counted(tab: BrowserTab) -> Bool {
+  total = number(tab, "Dissolved") + number(tab, "Trapped") + number(tab, "Escaped")
+  tab.texts(css(".gas h2 span")) == ["{total.with_commas()} units"]
+}
+
+// At a race, each second is an hour.
+fn skip(tab: BrowserTab, hours: Int) {
+  tab.click("Race")
+  wait(1s * hours)
+  tab.click("Pause")
+}
+
+fn point_at(tab: BrowserTab, x: F64, y: F64) {
+  tab.point_at(css("canvas"), middle(tab) + x, 600.0 + y)
+}
+
+fn click_at(tab: BrowserTab, x: F64, y: F64) {
+  point_at(tab, x, y)
+  tab.pointer_down()
+  tab.pointer_up()
+}
+
+test "the figures agree with each other, with the bar and with the picture" {
+  tab = open_kitchen()
+  expect figure(tab, "Since fed") == "3h 00m" and tab.is_visible("Young and springy")
+  expect figure(tab, "Gluten") == "96%"
+  skip(tab, 2)
+  wait(500ms)
+  expect figure(tab, "Since fed") == "5h 00m"
+  expect is_all_counted(tab) and 200 < number(tab, "Pockets") < 420
+  expect number(tab, "Trapped") > number(tab, "Dissolved") > number(tab, "Escaped") > 0
+
+  counts = ["Dissolved", "Trapped", "Escaped"].map(label => F64(number(tab, label)))
+  whole_bar = tab.bounding_box(css(".bar")).width
+  for i, part in tab.bounding_boxes(css(".bar span")) {
+    expect part.width.is_near(whole_bar * counts[i] / counts.sum(), 1.0)
+  }
+
+  height = figure(tab, "Height").replace("×", "").to_float() else panic("not a number")
+  level = -14.0 - 163.0 * height
+  expect shows_paste(tab, 60.0, level + 35.0) and not shows_paste(tab, 60.0, level - 40.0)
+}
+
+test "an old batch caves in at a click, and its gas is counted as escaped" {
+  set_time_limit(120s)
+  tab = open_kitchen()
+  tab.click("Warm")
+  skip(tab, 7)
+  wait(1s)
+  expect tab.is_visible("Old and fragile")
+  (trapped, escaped) = (number(tab, "Trapped"), number(tab, "Escaped"))
+  click_at(tab, 0.0, -200.0)
+  wait(3s)
+  lost = trapped - number(tab, "Trapped")
+  expect lost > trapped / 5 and number(tab, "Escaped") == escaped + lost and is_all_counted(tab)
+}
+
+test "the chosen flour goes in at the next feed, which can't be doubled" {
+  tab = open_kitchen()
+  tab.click("Pause")
+  tab.click("Rye")
+  expect figure(tab, "Gluten") == "96%"
+  made = tab.texts(css(".gas h2 span"))
+  tab.click("Feed")
+  expect tab.is_disabled("Feed") and tab.is_visible("Being fed")
+  wait(4s)
+  expect tab.is_enabled("Feed") and figure(tab, "Since fed") == "0h 00m"
+  expect figure(tab, "Gluten") == "65%"
+  expect tab.texts(css(".gas h2 span")) == made and is_all_counted(tab)
+}
+
 test "the paste is drawn rising past the rubber band" {
   tab = open_kitchen()
   wait(200ms)
   expect shows_paste(tab, 0.0, -100.0) and not shows_paste(tab, 0.0, -260.0)
   tab.click("Race")
-  wait(6s)
+  wait(3s)
   expect shows_paste(tab, 0.0, -260.0)
 }

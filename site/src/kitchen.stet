@@ -7,20 +7,27 @@ import ./starter { Starter }
 
 pub table Speed | label: Str | hours_a_second: F64 {
   paused        | "Pause"    | 0.0
-  slow          | "Slow"     | 0.1
+  slow          | "Slow"     | 0.15
   fast          | "Fast"     | 0.4
   racing        | "Race"     | 1.0
 }
 
-pub var starter = Starter(Random.below(1_000_000))
-pub var speed = Speed.fast
+pub var starter = under_way(Random.below(1_000_000))
+pub var speed = Speed.slow
 pub var next_flour = Flour.white
 
 // The time of day, in hours.
-pub var hour = 8.0
+pub var hour = 9.0
 
 // Time that has passed on the screen, but is still short of a whole tick.
 var seconds_owed = 0.0
+
+// The page opens on a batch that was fed three hours ago, so that there's something to see.
+fn under_way(seed: Int) -> Starter {
+  var batch = Starter(seed)
+  for _ in 0..60 { batch.step(0.05) }
+  batch
+}
 
 // A slow or hidden tab loses time, rather than freezing to catch up.
 pub fn pass(seconds: F64) {

@@ -172,3 +172,7 @@ pub fn Starter.level(self) -> F64 {
 
 // The depth of the paste, where 1 is flat and 2 has doubled.
 pub fn Starter.rise(self) -> F64 { (jar.floor - @level()) / flat_depth }
+
+pub fn Starter.is_lifting_lid(self) -> Bool {
+  not @paste.lid.is_held and 0.05 < @paste.lid.angle < 0.6 and @level() < jar.rim
+}

@@ -1,0 +1,21 @@
+import ./batches { aged, leave }
+
+test "the words follow a batch through its day" {
+  var starter = aged(0), moods = List<Mood>()
+  for hours in [1, 2, 3, 3, 4, 11] {
+    leave(edit starter, hours)
+    moods.push(of(starter))
+  }
+
+  expect moods == [:waking, :springy, :lively, :lifting, :fragile, :spent]
+}
+
+test "a lid that the hand has opened isn't being lifted by the paste" {
+  var starter = aged(5)
+  starter.hand.press()
+  starter.hand.release()
+  for _ in 0..400 {
+    starter.step(0.0)
+    expect of(starter) != :lifting
+  }
+}
