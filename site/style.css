@@ -25,6 +25,8 @@ main { display: grid; grid-template-columns: minmax(0, 1fr) 23rem; height: 100dv
   padding: 0.6rem 0.4rem;
 }
 
+.sound { position: absolute; top: 0.7rem; right: 0.7rem; border: 0; background: #0005; color: white }
+
 .tools > button { background: var(--paper); border-color: transparent }
 .tools > button:hover { background: white }
 .tools .segmented button { padding-inline: 0.8rem }

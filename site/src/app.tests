@@ -107,3 +107,15 @@ test "the paste is drawn rising past the rubber band" {
   wait(3s)
   expect shows_paste(tab, 0.0, -260.0)
 }
+
+test "a thump on the counter joins pockets, with the sound on or off" {
+  tab = open_kitchen()
+  is_muted = each(false, true)
+  if is_muted { tab.click("Sound") }
+  expect tab.attribute("Sound", "aria-pressed") == "{not is_muted}"
+  skip(tab, 3)
+  before = number(tab, "Pockets")
+  click_at(tab, -220.0, 10.0)
+  wait(500ms)
+  expect number(tab, "Pockets") < before - 10 and is_all_counted(tab)
+}

@@ -3,6 +3,7 @@ import icons { Icon }
 import ./culture { Flour, Warmth }
 import ./kitchen { Speed }
 import ./probe { Tool }
+import ./sound
 
 pub view Tools() {
   <div class="tools" role="group" aria-label="Tools">
@@ -19,6 +20,17 @@ pub view Tools() {
       <Icon name={icons.wheat}/>"Feed"
     </button>
   </div>
+}
+
+pub view SoundSwitch() {
+  <button
+    class="icon sound"
+    aria-label="Sound"
+    aria-pressed={sound.is_on}
+    on.click={sound.toggle()}
+  >
+    <Icon name={if sound.is_on { icons.volume_2 } else { icons.volume_x }}/>
+  </button>
 }
 
 pub view Settings() {

@@ -3,6 +3,8 @@ import ./culture { Flour, Warmth }
 import ./paste { tick }
 import ./point { Point }
 import ./probe { Tool }
+import ./puffs { Puff }
+import ./sound
 import ./starter { Starter }
 
 pub table Speed | label: Str | hours_a_second: F64 {
@@ -15,6 +17,10 @@ pub table Speed | label: Str | hours_a_second: F64 {
 pub var starter = under_way(Random.below(1_000_000))
 pub var speed = Speed.slow
 pub var next_flour = Flour.white
+pub var breaths: List<Puff> = []
+
+// The batch as it was before the latest feed, which fades from the picture as it's thrown away.
+pub var discard: Starter? = none
 
 // The time of day, in hours.
 pub var hour = 9.0
@@ -37,6 +43,15 @@ pub fn pass(seconds: F64) {
     hours = if @starter.is_being_fed() { 0.0 } else { @speed.hours_a_second * tick }
     @hour = (@hour + hours).floor_mod(24.0)
     @starter.step(hours)
+    react()
+  }
+}
+
+fn react() {
+  puffs.drift(edit @breaths, tick)
+  for event in @starter.events {
+    sound.play(event)
+    if event is :vented(at, units) { puffs.add(edit @breaths, at, units) }
   }
 }
 
@@ -44,7 +59,12 @@ pub fn set_speed(chosen: Speed) { @speed = chosen }
 pub fn set_warmth(chosen: Warmth) { @starter.warmth = chosen }
 
 pub fn choose_flour(chosen: Flour) { @next_flour = chosen }
-pub fn feed() { @starter.feed(@next_flour) }
+
+pub fn feed() {
+  if @starter.is_being_fed() { return }
+  @discard = @starter
+  @starter.feed(@next_flour)
+}
 
 pub fn pick_up(tool: Tool) { @starter.hand.tool = tool }
 pub fn thump() { @starter.thump() }

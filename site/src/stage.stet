@@ -11,7 +11,7 @@ fn animate(canvas: HTMLCanvasElement) {
   pen = canvas.get_context("2d") else return
   var last_frame = await Window.next_frame()
   loop {
-    scene.draw(pen, kitchen.starter, kitchen.hour)
+    scene.draw(pen)
     now = await Window.next_frame()
     kitchen.pass((now - last_frame) / 1000.0)
     last_frame = now
@@ -68,5 +68,6 @@ pub view Stage() {
       on.pointercancel={if @holder == event.id { let_go() }}
     ></canvas>
     <controls.Tools/>
+    <controls.SoundSwitch/>
   </div>
 }

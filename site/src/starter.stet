@@ -18,7 +18,7 @@ pub const flat_depth = 163.0
 pub const pour_seconds = 3.4
 
 // Something that the player should see or hear.
-pub type Event = joined(units: Int) | vented(at: Point, units: Int)
+pub type Event = joined(units: Int) | vented(at: Point, units: Int) | touched | thumped
 
 // `jolt` is 1 at a thump, and soon dies away. `pour_left` is the seconds until a feed is over.
 // `events` has what happened in the latest tick.
@@ -46,6 +46,7 @@ pub fn Starter.new(seed: Int) -> Starter {
 // Moves on by one tick, in which `hours` pass for the yeast.
 pub fn Starter.step(edit self, hours: F64) {
   @events.clear()
+  if @jolt == 1.0 { @events.push(:thumped) }
   @ferment(hours)
   @join_pockets()
   @burst_skins()
@@ -88,7 +89,9 @@ pub fn Starter.toughness(self) -> F64 { @culture.gluten() * (1.0 - 0.55 * @jolt)
 
 // Returns the part of the hand that can meet the paste, or none if the hand is away.
 fn Starter.move_hand(edit self) -> Probe? {
+  was_clear = @hand.entry is none
   @hand.move(@air, @paste.lid.angle, tick)
+  if was_clear and @hand.entry is not none { @events.push(:touched) }
   @paste.lid.is_held = @hand.needs_the_lid_open() or @is_being_fed()
   (probe, gluten) = (@hand.probe(), @culture.gluten())
   for edit parcel in @paste.parcels {

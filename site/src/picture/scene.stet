@@ -1,26 +1,44 @@
 // Paints the whole picture, from the back to the front.
 import browser
 import ../camera { Camera }
+import ../kitchen
 import ../point { Point }
-import ../starter { Starter }
+import ../starter { Starter, pour_seconds }
 import ./arm
+import ./breath
 import ./brush { Pen }
 import ./dough
 import ./glass
 import ./room
 
-pub fn draw(pen: Pen, starter: Starter, hour: F64) {
+pub fn draw(pen: Pen) {
   camera = aim(pen)
-  room.draw(pen, camera.point_under(Point {}), hour)
+  room.draw(pen, camera.point_under(Point {}), kitchen.hour)
+  draw_jar(pen, kitchen.starter)
+  for puff in kitchen.breaths { breath.draw(pen, puff) }
+}
+
+fn draw_jar(pen: Pen, starter: Starter) {
   if not Window.matches_media("(prefers-reduced-motion: reduce)") { rattle(pen, starter.jolt) }
   glass.draw_back(pen)
   arm.draw(pen, starter.hand, 1.0)
+  draw_discard(pen, pour_seconds - starter.pour_left)
   dough.draw(pen, starter)
 
   // A buried tool shows faintly through the paste, so that the player doesn't lose it.
   arm.draw(pen, starter.hand, 0.55)
   glass.draw_front(pen)
   glass.draw_lid(pen, starter.paste.lid)
+}
+
+fn draw_discard(pen: Pen, seconds: F64) {
+  if seconds >= 0.6 { return }
+  batch = kitchen.discard else return
+  pen.save()
+  pen.global_alpha = 1.0 - seconds / 0.6
+  pen.translate(0, -500.0 * seconds * seconds)
+  dough.draw(pen, batch)
+  pen.restore()
 }
 
 fn rattle(pen: Pen, jolt: F64) {
