@@ -25,6 +25,27 @@ main { display: grid; grid-template-columns: minmax(0, 1fr) 23rem; height: 100dv
   padding: 0.6rem 0.4rem;
 }
 
+.stage canvas:focus-visible { outline: 3px solid #f1c25f; outline-offset: -3px }
+
+.hint {
+  position: absolute;
+  top: 0.8rem;
+  left: 50%;
+  translate: -50%;
+  margin: 0;
+  padding: 0.25rem 0.9rem;
+  border-radius: 1rem;
+  background: #12262699;
+  color: var(--paper);
+  font: italic 1.05rem/1.4 var(--font-heading);
+  white-space: nowrap;
+  pointer-events: none;
+  transition: opacity 0.6s 3s;
+}
+
+.hint.faded { opacity: 0; transition: opacity 0.2s }
+.keys { margin-top: auto; padding: 0; border: 0 }
+
 .sound { position: absolute; top: 0.7rem; right: 0.7rem; border: 0; background: #0005; color: white }
 
 .tools > button { background: var(--paper); border-color: transparent }
@@ -71,4 +92,8 @@ h2 span { font: 400 0.9rem var(--font-sans); font-variant-numeric: tabular-nums 
 @media (max-width: 760px) and (orientation: portrait) {
   main { display: block; height: auto }
   .stage { height: min(68svh, 140vw) }
+}
+
+@media (max-width: 420px) {
+  .tools svg { display: none }
 }

@@ -1,17 +1,50 @@
 // A jar of sourdough starter to prod, stir and thump.
+import widgets/shortcuts
 import ./controls
 import ./readings
 import ./sound
 import ./stage { Stage }
+import ./kitchen
+
+type Move = prod | stir | thump | feed
+
+const commands: List<shortcuts.Command<Move>> = [
+  shortcuts.Command { id: Move.prod, label: "Prod", keys: "p" },
+  shortcuts.Command { id: Move.stir, label: "Stir", keys: "s" },
+  shortcuts.Command { id: Move.thump, label: "Thump", keys: "t" },
+  shortcuts.Command { id: Move.feed, label: "Feed", keys: "f" },
+]
+
+var listener = shortcuts.Listener()
+
+fn hear_key(event: KeyEvent) {
+  sound.wake()
+  move = @listener.press(event, commands) else return
+  match move {
+    :prod => kitchen.pick_up(:finger)
+    :stir => kitchen.pick_up(:spoon)
+    :thump => kitchen.thump()
+    :feed => kitchen.feed()
+  }
+}
+
+view Keys() {
+  <details class="keys caption">
+    <summary>"Keyboard"</summary>
+    <p>"Tab to the jar. The arrow keys move your hand, and Space pushes it in."</p>
+    <shortcuts.Sheet commands={commands}/>
+  </details>
+}
 
 view Page() {
-  <main class="light" on.click={sound.wake()}>
+  <main class="light" on.click={sound.wake()} on.keydown={hear_key(event)}>
     <Stage/>
     <div class="panel">
       <h1>"Poking the Sourdough Starter"</h1>
       <readings.Condition/>
       <controls.Settings/>
       <readings.GasCount/>
+      <Keys/>
     </div>
   </main>
 }

@@ -3,8 +3,9 @@ import test_tabs { BrowserTab, css, open_blank_tab, wait }
 with test_tabs
 
 // In this window the canvas is 700 pixels high, so that a pixel is one of the kitchen's units.
-fn open_kitchen() -> BrowserTab {
+fn open_kitchen(has_touch: Bool = false) -> BrowserTab {
   tab = open_blank_tab()
+  if has_touch { tab.add_touch_screen() }
   tab.resize(900, 700)
   tab.set_frame_rate(20)
   tab.visit("/")
@@ -118,4 +119,57 @@ test "a thump on the counter joins pockets, with the sound on or off" {
   click_at(tab, -220.0, 10.0)
   wait(500ms)
   expect number(tab, "Pockets") < before - 10 and is_all_counted(tab)
+}
+
+// The spoon's handle crosses this point only while the spoon is in the middle of the jar.
+fn shows_spoon(tab: BrowserTab) -> Bool { shows_paste(tab, 0.0, -430.0) }
+
+test "the keyboard stirs the gas out" {
+  tab = open_kitchen()
+  skip(tab, 2)
+  trapped = number(tab, "Trapped")
+  tab.press("s")
+  expect tab.is_visible("Drag round the jar to stir it")
+  tab.focus(css("canvas"))
+  tab.key_down("space")
+  for key in ["left", "right", "left", "right"] {
+    for _ in 0..8 { tab.press(key) }
+    wait(700ms)
+  }
+
+  expect number(tab, "Trapped") < trapped * 9 / 10 and is_all_counted(tab)
+}
+
+test "the hand lets go if the focus leaves while Space is held" {
+  tab = open_kitchen()
+  tab.click("Stir")
+  tab.focus(css("canvas"))
+  tab.key_down("space")
+  wait(1s)
+  expect shows_spoon(tab)
+  tab.focus("Prod")
+  wait(3s)
+  expect not shows_spoon(tab)
+}
+
+test "a second finger doesn't take over the hand, and a canceled touch lets it go" {
+  set_time_limit(120s)
+  tab = open_kitchen(has_touch: true)
+  tab.click("Stir")
+  tab.finger_down(css("canvas"), middle(tab), 500.0)
+  tab.finger_down(css("canvas"), middle(tab) + 100.0, 500.0, finger: 2)
+  tab.finger_up(finger: 2)
+  wait(4s)
+  expect shows_spoon(tab)
+  tab.cancel_touch()
+  wait(3s)
+  expect not shows_spoon(tab)
+}
+
+test "the page fits a small phone" {
+  tab = open_kitchen()
+  tab.resize(340, 640)
+  expect not tab.overflows_horizontally(css("html"))
+  expect tab.bounding_boxes(css(".tools button"))
+    .all(box => box.x >= 0.0 and box.x + box.width <= 340.0)
 }

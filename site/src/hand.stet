@@ -16,7 +16,7 @@ pub data Hand {
   tool: Tool = :finger,
   tip: Point = Point(0.0, away),
   velocity: Point = Point {},
-  aim: Point = Point {},
+  aim: Point = Point(0.0, -150.0),
   entry: F64? = none,
   is_down: Bool = false,
   push_left: F64 = 0.0,
@@ -24,7 +24,7 @@ pub data Hand {
 }
 
 pub fn Hand.aim_at(edit self, point: Point) {
-  @aim = Point(point.x.clamp(-108.0, 108.0), point.y)
+  @aim = Point(point.x.clamp(-108.0, 108.0), point.y.clamp(jar.rim - 100.0, jar.floor))
   @seconds_idle = 0.0
 }
 

@@ -48,6 +48,22 @@ fn let_go() {
   kitchen.release()
 }
 
+// The arrow keys move the hand, and it pushes in for as long as Space is held.
+fn steer(event: KeyEvent) {
+  nudge = match event.key {
+    "ArrowLeft" => Point(-24.0, 0.0)
+    "ArrowRight" => Point(24.0, 0.0)
+    "ArrowUp" => Point(0.0, -24.0)
+    "ArrowDown" => Point(0.0, 24.0)
+    " " => Point {}
+    else => return
+  }
+
+  event.prevent_default()
+  kitchen.aim_at(kitchen.starter.hand.aim + nudge)
+  if event.key == " " and not event.repeat { kitchen.press() }
+}
+
 // A button that's let go in another window is never reported.
 task let_go_on_leaving {
   loop {
@@ -59,14 +75,24 @@ task let_go_on_leaving {
 pub view Stage() {
   <div class="stage">
     <canvas
-      role="img"
-      aria-label="A jar of starter"
+      role="application"
+      tabindex="0"
+      aria-label="The jar. Arrow keys move your hand, and Space pushes it in."
+      on.keydown={steer(event)}
+      on.keyup={if event.key == " " and @holder is none { let_go() }}
+      on.blur={let_go()}
       on.mount={await animate(element)}
       on.pointerdown={press(event)}
       on.pointermove={follow(event)}
       on.pointerup={if @holder == event.id { let_go() }}
       on.pointercancel={if @holder == event.id { let_go() }}
     ></canvas>
+    <p class="hint" class.faded={kitchen.starter.hand.is_pushing()}>
+      match kitchen.starter.hand.tool {
+        :finger => "Press on the jar to prod it"
+        :spoon => "Drag round the jar to stir it"
+      }
+    </p>
     <controls.Tools/>
     <controls.SoundSwitch/>
   </div>
