@@ -15,12 +15,15 @@ pub data Hole { center: Point, radius: F64, reach: List<F64> }
 pub fn holes(starter: Starter) -> List<Hole> {
   parcels = starter.paste.parcels
   var shapes = List.filled_by(parcels.size, i => Hole(parcels[i], i))
-  for strand in starter.paste.strands {
-    (first, second) = (strand.first, strand.second)
-    wall = walls.between(parcels, first, second, starter.toughness()) else continue
-    if parcels[first].drains_into == second or parcels[second].drains_into == first { continue }
-    shapes[first].press_on(parcels[second], thickness_of(wall))
-    shapes[second].press_on(parcels[first], thickness_of(wall))
+  hollows = List.filled_by(parcels.size, i => i).filter(i => parcels[i].hollow > 0.0)
+  for place, first in hollows {
+    for second in hollows[..place] {
+      if not shapes[first].could_meet(shapes[second]) { continue }
+      if parcels[first].drains_into == second or parcels[second].drains_into == first { continue }
+      thickness = thickness_of(walls.between(parcels, first, second, starter.toughness()))
+      shapes[first].press_on(parcels[second], thickness)
+      shapes[second].press_on(parcels[first], thickness)
+    }
   }
 
   for i, parcel in parcels {
@@ -32,8 +35,13 @@ pub fn holes(starter: Starter) -> List<Hole> {
 }
 
 // A wall thins as it nears its limit, so the player can see which will go next.
-fn thickness_of(wall: Wall) -> F64 {
-  0.4 + 3.0 * max(0.0, 1.0 - F64(wall.stretch) / F64(wall.strength))
+fn thickness_of(wall: Wall?) -> F64 {
+  used = wall.map(film => F64(film.stretch) / F64(film.strength)) else 0.0
+  0.5 + 3.0 * max(0.0, 1.0 - used)
+}
+
+fn Hole.could_meet(self, other: Hole) -> Bool {
+  @center.distance(other.center) < 1.35 * (@radius + other.radius) + 2.0
 }
 
 // A pocket that has just joined another shows as a lobe on its side.

@@ -1,0 +1,22 @@
+import ./batches { aged, rest }
+
+fn Hole.reach_along(self, direction: Point) -> F64 {
+  @corners().map(corner => (corner - @center).dot(direction)).max() else 0.0
+}
+
+test "each pocket is drawn once, at the size of its gas, and apart from every other" {
+  var starter = aged(11)
+  rest(edit starter, 600)
+  drawn = holes(starter)
+  expect drawn.size == starter.gas.pocket_count()
+  area = drawn.sum(hole => tau / 2.0 * hole.radius * hole.radius)
+  expect area.is_near(3.3 * F64(starter.gas.trapped()), 1.0)
+
+  for place, first in drawn {
+    for second in drawn[..place] {
+      distance = first.center.distance(second.center)
+      direction = (second.center - first.center) / distance
+      expect first.reach_along(direction) + second.reach_along(-direction) < distance
+    }
+  }
+}
