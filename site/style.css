@@ -72,7 +72,8 @@ h1 { font-size: 1.4rem; font-style: italic; font-weight: 400 }
 
 .segmented button[aria-pressed="true"] { background: #2f5452; color: white }
 
-h2 { display: flex; justify-content: space-between; align-items: baseline; font-size: 1.1rem }
+h2 { display: flex; justify-content: space-between; align-items: baseline }
+h2 { font: 400 1.2rem/1.3 var(--font-heading) }
 h2 span { font: 400 0.9rem var(--font-sans); font-variant-numeric: tabular-nums }
 
 .condition h2 { font-size: 1.65rem; color: var(--primary-text) }

@@ -4,6 +4,7 @@ import ./paste { tick }
 import ./point { Point }
 import ./probe { Tool }
 import ./puffs { Puff }
+import ./smears { Smears }
 import ./sound
 import ./starter { Starter }
 
@@ -32,6 +33,10 @@ var seconds_owed = 0.0
 fn under_way(seed: Int) -> Starter {
   var batch = Starter(seed)
   for _ in 0..60 { batch.step(0.05) }
+
+  // Rising that fast throws the paste about, so this lets it settle and wipes the glass.
+  for _ in 0..20 { batch.step(0.0) }
+  batch.smears = Smears()
   batch
 }
 

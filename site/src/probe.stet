@@ -24,13 +24,16 @@ pub fn Probe.gap_to(self, parcel: Parcel) -> F64 {
 // Shoves parcels out of the way, and drags along those that stick.
 pub fn Probe.shove(self, edit parcels: [Parcel], seconds: F64) {
   neck = @tip + (@base - @tip).limited_to(@tool.blade)
+
+  // It grips less on the way out, or it would fling paste about.
+  grip = if @depth > 0.0 { 45.0 } else { 10.0 }
   for i in 0..parcels.size {
     if (parcels[i].at.x - @tip.x).abs() - parcels[i].radius > 3.0 * tool_radius { continue }
     outward = parcels[i].at - parcels[i].at.nearest_on(@tip, neck)
     gap = outward.length() - tool_radius - parcels[i].radius
     if gap > 3.0 { continue }
     edit parcel = parcels[i]
-    parcel.velocity += (@velocity - parcel.velocity) * (45.0 * seconds)
+    parcel.velocity += (@velocity - parcel.velocity) * (grip * seconds)
     parcel.velocity += outward.limited_to(1.0) * (16_000.0 * (-gap).clamp(0.0, 5.0) * seconds)
   }
 }

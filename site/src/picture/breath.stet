@@ -4,7 +4,13 @@ import ../point { Point }
 import ../puffs { Puff }
 import ./brush { Pen }
 
-pub fn draw(pen: Pen, puff: Puff) {
+// Only the largest puff gets a word, or a collapse would be a pile of them.
+pub fn draw(pen: Pen, all: [Puff]) {
+  largest = all.max_by(puff => puff.units)
+  for puff in all { draw_puff(pen, puff, puff == largest) }
+}
+
+fn draw_puff(pen: Pen, puff: Puff, has_word: Bool) {
   size = min(F64(puff.units).sqrt(), 42.0)
   spread = puff.age.sqrt()
   pen.save()
@@ -15,7 +21,7 @@ pub fn draw(pen: Pen, puff: Puff) {
     draw_cloud(pen, center, 3.0 + size * (0.4 + spread * 0.7))
   }
 
-  if puff.word() is some(word) {
+  if has_word and puff.word() is some(word) {
     pen.shadow_color = "#1a1208"
     pen.shadow_blur = 5
     height = max(puff.at.y - 40.0 - size * 3.0 * spread, -575.0)

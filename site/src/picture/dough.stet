@@ -26,8 +26,9 @@ pub fn draw(pen: Pen, starter: Starter) {
 // The paste's color at this lightness. Coarser flour is darker, and any flour grays as it sours.
 fn shade(culture: Culture, lightness: F64) -> Text {
   bran = 1.0 - culture.flour.gluten
-  saturation = (lightness - 12.0) * (0.7 + 0.3 * culture.freshness) * (1.0 - bran * 1.3)
-  "hsl({41.0 - bran * 30.0} {saturation}% {lightness - bran * 48.0}%)"
+  hue = 29.0 + lightness * 0.14 - bran * 12.0
+  saturation = (lightness - 9.0) * (0.7 + 0.3 * culture.freshness) * (1.0 - bran * 1.1)
+  "hsl({hue} {saturation}% {lightness - bran * 38.0}%)"
 }
 
 fn draw_smears(pen: Pen, smears: Smears) {

@@ -15,7 +15,7 @@ pub fn draw(pen: Pen) {
   camera = aim(pen)
   room.draw(pen, camera.point_under(Point {}), kitchen.hour)
   draw_jar(pen, kitchen.starter)
-  for puff in kitchen.breaths { breath.draw(pen, puff) }
+  breath.draw(pen, kitchen.breaths)
 }
 
 fn draw_jar(pen: Pen, starter: Starter) {
