@@ -90,6 +90,12 @@ h2 span { font: 400 0.9rem var(--font-sans); font-variant-numeric: tabular-nums 
 .bar span { background: var(--hue) }
 .gas dt::before { content: "● " / ""; color: var(--hue) }
 
+.mischief ul { padding: 0.3rem 0 0; list-style: none; font-size: 0.9rem }
+.mischief li { position: relative; display: flex; gap: 0.5rem; align-items: center; margin: 0.2rem 0 }
+.mischief svg { color: #b3a485; transition: color 0.4s, scale 0.4s }
+.done svg { color: var(--primary-text); scale: 1.15 }
+.done .deed { color: var(--muted-foreground); text-decoration: line-through #b5543a80 }
+
 @media (max-width: 760px) and (orientation: portrait) {
   main { display: block; height: auto }
   .stage { height: min(68svh, 140vw) }

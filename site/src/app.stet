@@ -37,13 +37,14 @@ view Keys() {
 }
 
 view Page() {
-  <main class="light" on.click={sound.wake()} on.keydown={hear_key(event)}>
+  <main class="light" on.pointerup={sound.wake()} on.keydown={hear_key(event)}>
     <Stage/>
     <div class="panel">
       <h1>"Poking the Sourdough Starter"</h1>
       <readings.Condition/>
       <controls.Settings/>
       <readings.GasCount/>
+      <readings.Mischief/>
       <Keys/>
     </div>
   </main>

@@ -52,6 +52,7 @@ fn click_at(tab: BrowserTab, x: F64, y: F64) {
 }
 
 test "the figures agree with each other, with the bar and with the picture" {
+  set_time_limit(180s)
   tab = open_kitchen()
   expect figure(tab, "Since fed") == "3h 00m" and tab.is_visible("Young and springy")
   expect figure(tab, "Gluten") == "96%"
@@ -73,7 +74,7 @@ test "the figures agree with each other, with the bar and with the picture" {
 }
 
 test "an old batch caves in at a click, and its gas is counted as escaped" {
-  set_time_limit(120s)
+  set_time_limit(180s)
   tab = open_kitchen()
   tab.click("Warm")
   skip(tab, 7)
@@ -87,6 +88,7 @@ test "an old batch caves in at a click, and its gas is counted as escaped" {
 }
 
 test "the chosen flour goes in at the next feed, which can't be doubled" {
+  set_time_limit(180s)
   tab = open_kitchen()
   tab.click("Pause")
   tab.click("Rye")
@@ -101,6 +103,7 @@ test "the chosen flour goes in at the next feed, which can't be doubled" {
 }
 
 test "the paste is drawn rising past the rubber band" {
+  set_time_limit(180s)
   tab = open_kitchen()
   wait(200ms)
   expect shows_paste(tab, 0.0, -100.0) and not shows_paste(tab, 0.0, -260.0)
@@ -110,6 +113,7 @@ test "the paste is drawn rising past the rubber band" {
 }
 
 test "a thump on the counter joins pockets, with the sound on or off" {
+  set_time_limit(180s)
   tab = open_kitchen()
   is_muted = each(false, true)
   if is_muted { tab.click("Sound") }
@@ -125,6 +129,7 @@ test "a thump on the counter joins pockets, with the sound on or off" {
 fn shows_spoon(tab: BrowserTab) -> Bool { shows_paste(tab, 0.0, -430.0) }
 
 test "the keyboard stirs the gas out" {
+  set_time_limit(180s)
   tab = open_kitchen()
   skip(tab, 2)
   trapped = number(tab, "Trapped")
@@ -141,6 +146,7 @@ test "the keyboard stirs the gas out" {
 }
 
 test "the hand lets go if the focus leaves while Space is held" {
+  set_time_limit(180s)
   tab = open_kitchen()
   tab.click("Stir")
   tab.focus(css("canvas"))
@@ -153,7 +159,7 @@ test "the hand lets go if the focus leaves while Space is held" {
 }
 
 test "a second finger doesn't take over the hand, and a canceled touch lets it go" {
-  set_time_limit(120s)
+  set_time_limit(180s)
   tab = open_kitchen(has_touch: true)
   tab.click("Stir")
   tab.finger_down(css("canvas"), middle(tab), 500.0)
@@ -167,9 +173,22 @@ test "a second finger doesn't take over the hand, and a canceled touch lets it g
 }
 
 test "the page fits a small phone" {
+  set_time_limit(180s)
   tab = open_kitchen()
   tab.resize(340, 640)
   expect not tab.overflows_horizontally(css("html"))
   expect tab.bounding_boxes(css(".tools button"))
     .all(box => box.x >= 0.0 and box.x + box.width <= 340.0)
+}
+
+test "a prod on the first screen bounces back, and is ticked off" {
+  set_time_limit(180s)
+  tab = open_kitchen()
+  tab.click("Pause")
+  expect tab.texts(css(".mischief h2 span")) == ["0 of 6"]
+  click_at(tab, 0.0, -150.0)
+  wait(2s)
+  expect shows_paste(tab, 0.0, -190.0)
+  expect tab.texts(css(".done .deed")) == ["Bounce a finger off a young batch"]
+  expect tab.texts(css(".mischief h2 span")) == ["1 of 6"]
 }

@@ -7,6 +7,9 @@ import ./probe { Probe, Tool, tool_radius }
 // At this y, the hand is out of sight.
 pub const away = -760.0
 
+// The tip stops at this y, which leaves room for paste under it.
+const lowest: F64 = jar.floor - 50.0
+
 // The hand goes away after this many seconds with nothing to do.
 const patience = 1.8
 
@@ -38,6 +41,7 @@ pub fn Hand.release(edit self) { @is_down = false }
 // When the paste gives way under it, the hand can't help going on further.
 pub fn Hand.stumble(edit self) {
   entry = @entry else return
+  if @tool != :finger or @tip.y > lowest - 10.0 { return }
   @entry = max(entry, @tip.y + 25.0)
   @push_left = 0.6
 }
@@ -78,7 +82,7 @@ fn Hand.brink(self, air: Air) -> F64 {
 fn Hand.goal(self, air: Air) -> Point {
   if not @is_pushing() { return Point(@aim.x, @brink(air) - 50.0) }
   top = @entry else air.surface_at(@tip.x)
-  Point(@aim.x, min(@aim.y.clamp(top + 60.0, top + @tool.deepest), jar.floor - 50.0))
+  Point(@aim.x, min(@aim.y.clamp(top + 60.0, top + @tool.deepest), lowest))
 }
 
 pub fn Hand.probe(self) -> Probe {

@@ -1,5 +1,6 @@
 // The page's state, and everything that the player can do to it.
 import ./culture { Flour, Warmth }
+import ./notebook { Notebook }
 import ./paste { tick }
 import ./point { Point }
 import ./probe { Tool }
@@ -18,6 +19,7 @@ pub table Speed | label: Str | hours_a_second: F64 {
 pub var starter = under_way(Random.below(1_000_000))
 pub var speed = Speed.slow
 pub var next_flour = Flour.white
+pub var mischief = Notebook()
 pub var breaths: List<Puff> = []
 
 // The batch as it was before the latest feed, which fades from the picture as it's thrown away.
@@ -53,6 +55,7 @@ pub fn pass(seconds: F64) {
 }
 
 fn react() {
+  @mischief.watch(@starter)
   puffs.drift(edit @breaths, tick)
   for event in @starter.events {
     sound.play(event)

@@ -1,6 +1,8 @@
 // The words and figures beside the jar.
+import icons { Icon }
 import ./kitchen
 import ./mood
+import ./notebook { Deed }
 
 pub view Condition() {
   live now = mood.of(kitchen.starter)
@@ -38,6 +40,22 @@ pub view GasCount() {
       <Figure class="trapped" label="Trapped" value={@trapped.with_commas()}/>
       <Figure class="escaped" label="Escaped" value={@escaped.with_commas()}/>
     </dl>
+  </section>
+}
+
+pub view Mischief() {
+  <section class="mischief" aria-label="Mischief">
+    <h2>"Mischief"<span>"{kitchen.mischief.done.size} of {Deed.all.size}"</span></h2>
+    <ul>
+      for deed in Deed.all {
+        is_done = kitchen.mischief.done.has(deed)
+        <li class.done={is_done}>
+          <Icon name={if is_done { icons.circle_check } else { icons.circle }}/>
+          <span class="deed">{deed.label}</span>
+          if is_done { <span class="sr-only">"Done"</span> }
+        </li>
+      }
+    </ul>
   </section>
 }
 

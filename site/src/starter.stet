@@ -17,6 +17,9 @@ pub const flat_depth = 163.0
 
 pub const pour_seconds = 3.4
 
+// Gluten that's weaker than this can't hold up a finger, which sinks while things keep breaking.
+const rotten = 0.42
+
 // Something that the player should see or hear.
 pub type Event = joined(units: Int) | vented(at: Point, units: Int) | touched | thumped
 
@@ -52,6 +55,7 @@ pub fn Starter.step(edit self, hours: F64) {
   @burst_skins()
   probe = @move_hand()
   if probe is some(tool) { @poke(tool) }
+  if @culture.gluten() < rotten and not @events.is_empty() { @hand.stumble() }
   for pocket, edit parcel in @paste.parcels { parcel.fit(@gas.pockets[pocket], tick) }
   @paste.flow(@culture.gluten(), hours, probe: probe)
   @survey()
@@ -118,9 +122,7 @@ fn Starter.poke(edit self, probe: Probe) {
   }
 
   gluten = @culture.gluten()
-  escaped = @gas.escaped
   @vent(@paste.parcels.map(parcel => probe.opens(parcel, gluten)))
-  if gluten < 0.42 and @gas.escaped - escaped > 20 { @hand.stumble() }
 }
 
 // Finds where the air reaches, now that the paste has moved.
