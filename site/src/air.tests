@@ -36,3 +36,9 @@ test "outlines close, even round paste that's off the map" (spots: List<(i8, i8,
     for i, point in points { expect point.distance(points[(i + 1) % points.size]) < 7.1 }
   }
 }
+
+test "a pocket is buried under thick paste, even if it's against the glass" {
+  pocket = Parcel { at: Point(each(0.0, 130.0, -130.0), -100.0), radius: 20.0 }
+  expect Air(shelf(100) + [pocket]).touches(pocket)
+  expect not Air(shelf(150) + [pocket]).touches(pocket)
+}

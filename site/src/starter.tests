@@ -73,3 +73,47 @@ test "a second feed during the pour does nothing" {
   starter.feed(:white)
   expect starter.culture == culture and starter.gas.escaped == escaped
 }
+
+fn make_a_random_move(edit starter: Starter, edit dice: Rng) {
+  match dice.below(20) {
+    0..=5 => starter.hand.aim_at(Point(dice.float() - 0.5, dice.float() - 0.8) * 900.0)
+    6..=8 => starter.hand.press()
+    9..=10 => starter.hand.release()
+    11..=12 => starter.hand.tool = if dice.chance(0.5) { :spoon } else { :finger }
+    13..=14 => starter.thump()
+    15 => starter.feed(Flour.all[dice.below(3)])
+    else => leave(edit starter, 1)
+  }
+}
+
+// While no hours pass, a pocket changes only if it's by the air or one of its walls has failed, and
+// whatever escapes is seen to go.
+fn expect_a_fair_tick(edit starter: Starter) {
+  (before, parcels) = (copy starter.gas, copy starter.paste.parcels)
+  failed =
+    walls.find(starter.paste, starter.toughness()).filter(wall => wall.stretch > wall.strength)
+  starter.step(0.0)
+  for pocket, held in before.pockets {
+    if starter.gas.pockets[pocket] == held { continue }
+    is_vented = parcels[pocket].is_exposed and starter.gas.pockets[pocket] == 0
+    expect is_vented or failed.any(wall => wall.borders(pocket))
+  }
+
+  seen = starter.events.sum(event => if event is :vented(_, units) { units } else { 0 })
+  expect starter.gas.escaped == before.escaped + seen
+  expect starter.gas.made == before.made and starter.gas.dissolved == before.dissolved
+}
+
+test "any rough treatment keeps the rules, and keeps the paste in the kitchen" {
+  set_time_limit(120s)
+  seed = each(1..=6)
+  var starter = aged(8, seed: seed), dice = random.new(seed)
+  for _ in 0..50 {
+    make_a_random_move(edit starter, edit dice)
+    for _ in 0..15 { expect_a_fair_tick(edit starter) }
+  }
+
+  expect starter.paste.parcels.all(
+    parcel => parcel.at.x.abs() <= 400.0 and -1500.0 < parcel.at.y < 0.0
+  )
+}
