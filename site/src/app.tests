@@ -192,3 +192,18 @@ test "a prod on the first screen bounces back, and is ticked off" {
   expect tab.texts(css(".done .deed")) == ["Bounce a finger off a young batch"]
   expect tab.texts(css(".mischief h2 span")) == ["1 of 6"]
 }
+
+test "each letter does what the keyboard's list says" {
+  set_time_limit(180s)
+  tab = open_kitchen()
+  skip(tab, 3)
+  tab.click("Stir")
+  tab.press("p")
+  expect tab.is_visible("Press on the jar to prod it")
+  before = number(tab, "Pockets")
+  tab.press("t")
+  wait(500ms)
+  expect number(tab, "Pockets") < before - 10 and not tab.is_visible("Being fed")
+  tab.press("f")
+  expect tab.is_visible("Being fed")
+}
