@@ -1,4 +1,5 @@
 // Jars for the tests to work on.
+import ./culture { Flour }
 import ./point { Point }
 import ./starter { Starter }
 
@@ -11,6 +12,19 @@ pub fn aged(hours: Int, seed: Int = 1) -> Starter {
   var starter = Starter(seed)
   leave(edit starter, hours)
   starter
+}
+
+// A jar that has just been fed, which is how the player gets any flour but white.
+pub fn fed(flour: Flour, seed: Int = 1) -> Starter {
+  var starter = Starter(seed)
+  starter.feed(flour)
+  while starter.is_being_fed() { starter.step(0.0) }
+  starter
+}
+
+// Each flour ages at its own pace. A batch is young down to 0.9, and sour from 0.36.
+pub fn leave_until(edit starter: Starter, freshness: F64) {
+  while starter.culture.freshness > freshness { starter.step(1.0 / 60.0) }
 }
 
 // Lets things move, while no hours pass.

@@ -4,7 +4,7 @@
 // The units of gas that a whole jar of fresh flour is worth.
 pub const gas_in_a_meal = 40_000.0
 
-// `gluten` is the strength of fresh paste, and `vigor` is how fast yeast works on it.
+// `gluten` is the strength of its fresh walls, and `vigor` is how fast yeast works on it.
 pub table Flour | label: Str  | gluten: F64 | vigor: F64 {
   white         | "White"     | 1.0         | 1.0
   wholemeal     | "Wholemeal" | 0.85        | 1.15

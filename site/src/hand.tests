@@ -1,4 +1,33 @@
-import ./batches { aged, prod, rest }
+import ./batches { aged, fed, leave_until, prod, rest }
+import ./culture { Flour }
+import ./starter { Starter }
+
+// How far the paste under the finger went down, and how far down it still was five seconds later.
+data Dent { deepest: F64, left: F64 }
+
+fn click(edit starter: Starter, x: F64) -> Dent {
+  surface = starter.air.surface_at(x)
+  starter.hand.aim_at(Point(x, -150.0))
+  starter.hand.press()
+  starter.hand.release()
+  var dent = Dent { deepest: 0.0, left: 0.0 }
+  for _ in 0..300 {
+    starter.step(0.0)
+    dent.left = starter.air.surface_at(x) - surface
+    dent.deepest = max(dent.deepest, dent.left)
+  }
+
+  dent
+}
+
+fn expect_a_bounce(edit starter: Starter, x: F64) {
+  rest(edit starter, 60)
+  expect starter.culture.age() == :young
+  trapped = starter.gas.trapped()
+  dent = click(edit starter, x)
+  expect dent.deepest > 60.0 and dent.left < dent.deepest / 4.0
+  expect starter.gas.trapped() >= trapped * 9 / 10
+}
 
 test "a young batch springs back from a finger, and keeps its gas" {
   var starter = aged(4, seed: each(1, 2, 3))
@@ -19,6 +48,33 @@ test "an old batch caves in, and stays down" {
   prod(edit starter)
   rest(edit starter, 180)
   expect starter.air.surface_at(0.0) > surface + 60.0
+  expect starter.gas.trapped() < trapped * 80 / 100
+}
+
+test "every flour springs back from a click, for as long as it's young" {
+  set_time_limit(300s)
+  var starter = fed(each(Flour.all), seed: each(1, 2, 3))
+  leave_until(edit starter, each(0.98, 0.902))
+  expect_a_bounce(edit starter, 0.0)
+}
+
+test "every flour springs back from a click that's near the glass" {
+  set_time_limit(300s)
+  var starter = fed(each(Flour.all))
+  leave_until(edit starter, 0.95)
+  expect_a_bounce(edit starter, each(-100.0, 100.0))
+}
+
+test "every flour caves in at a click, as soon as it's sour" {
+  set_time_limit(300s)
+  (seed, x) = each((1, 0.0), (2, 0.0), (3, 100.0))
+  var starter = fed(each(Flour.all), seed: seed)
+  leave_until(edit starter, 0.36)
+  rest(edit starter, 60)
+  expect starter.culture.age() == :sour
+  (level, trapped) = (starter.level(), starter.gas.trapped())
+  expect click(edit starter, x).left > 60.0
+  expect starter.level() > level + 40.0
   expect starter.gas.trapped() < trapped * 80 / 100
 }
 

@@ -35,12 +35,13 @@ pub fn Paste.new(edit rng: Rng) -> Paste {
   Paste { parcels }
 }
 
-// Moves the paste on by a tick. Strands also relax over the `hours` that pass for the yeast.
-pub fn Paste.flow(edit self, gluten: F64, hours: F64, probe: Probe? = none) {
+// Moves the paste on by a tick. Strands also relax over the `hours` that pass for the yeast. Its
+// spring comes from its `freshness` and not from its flour, so that any young batch bounces back.
+pub fn Paste.flow(edit self, freshness: F64, hours: F64, probe: Probe? = none) {
   strands.tie(edit @strands, @parcels)
-  strands.age(edit @strands, @parcels, gluten, tick + 10.0 * hours)
-  @deaden(gluten)
-  if probe is some(tool) { tool.dimple(edit @parcels, gluten, tick) }
+  strands.age(edit @strands, @parcels, freshness, tick + 10.0 * hours)
+  @deaden(freshness)
+  if probe is some(tool) { tool.dimple(edit @parcels, freshness, tick) }
   seconds = tick / F64(steps_in_a_tick)
   for _ in 0..steps_in_a_tick {
     strands.tug(@strands, edit @parcels, seconds)
@@ -59,8 +60,8 @@ pub fn Paste.flow(edit self, gluten: F64, hours: F64, probe: Probe? = none) {
 }
 
 // Old paste has no bounce, and is slow to fill a hole.
-fn Paste.deaden(edit self, gluten: F64) {
-  kept = 1.0 - 0.5 * (1.0 - gluten).powi(3)
+fn Paste.deaden(edit self, freshness: F64) {
+  kept = 1.0 - 0.5 * (1.0 - freshness).powi(3)
   for edit parcel in @parcels {
     if not parcel.is_exposed { parcel.velocity *= kept }
   }

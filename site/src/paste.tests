@@ -2,8 +2,8 @@ fn top(paste: Paste) -> F64 { paste.parcels.map(parcel => parcel.at.y).min() els
 
 test "paste comes to rest in the jar, a little under half way up" {
   var rng = random.new(1), paste = Paste(edit rng)
-  gluten = each(0.0, 1.0)
-  for _ in 0..480 { paste.flow(gluten, 0.0) }
+  freshness = each(0.0, 1.0)
+  for _ in 0..480 { paste.flow(freshness, 0.0) }
   expect paste.parcels.all(parcel => jar.holds(parcel.at) and parcel.velocity.length() < 2.0)
   expect -185.0 < top(paste) < -160.0
 }

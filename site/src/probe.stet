@@ -38,10 +38,10 @@ pub fn Probe.shove(self, edit parcels: [Parcel], seconds: F64) {
   }
 }
 
-// Tough paste has a taut skin, so a finger draws a wide dimple down with it.
-pub fn Probe.dimple(self, edit parcels: [Parcel], gluten: F64, seconds: F64) {
+// Fresh paste has a taut skin, so a finger draws a wide dimple down with it.
+pub fn Probe.dimple(self, edit parcels: [Parcel], freshness: F64, seconds: F64) {
   if @tool != :finger { return }
-  pull = 38.0 * @depth * gluten.powi(3)
+  pull = 38.0 * @depth * freshness.powi(3)
   for edit parcel in parcels {
     parcel.velocity.y += pull * (1.0 - @gap_to(parcel) / 75.0).clamp(0.0, 1.0) * seconds
   }

@@ -57,7 +57,7 @@ pub fn Starter.step(edit self, hours: F64) {
   if probe is some(tool) { @poke(tool) }
   if @culture.gluten() < rotten and not @events.is_empty() { @hand.stumble() }
   for pocket, edit parcel in @paste.parcels { parcel.fit(@gas.pockets[pocket], tick) }
-  @paste.flow(@culture.gluten(), hours, probe: probe)
+  @paste.flow(@culture.freshness, hours, probe: probe)
   @survey()
   @jolt = max(0.0, @jolt - 2.5 * tick)
   @pour_left = max(0.0, @pour_left - tick)

@@ -14,9 +14,9 @@ const stickiness = 190.0
 pub data Strand { first: Int, second: Int, grip: F64 = 0.0, pull: F64 = 0.0 }
 
 // Lets strands tighten, slip or snap.
-pub fn age(edit strands: List<Strand>, parcels: [Parcel], gluten: F64, seconds: F64) {
-  spring = gluten.powi(3)
-  slip = 0.02 + 1.4 * (1.0 - gluten).powi(2)
+pub fn age(edit strands: List<Strand>, parcels: [Parcel], freshness: F64, seconds: F64) {
+  spring = freshness.powi(3)
+  slip = 0.02 + 1.4 * (1.0 - freshness).powi(2)
   longest = reach + 70.0 * spring
   for edit strand in strands {
     gap = parcels[strand.first].gap_to(parcels[strand.second])
