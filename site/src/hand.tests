@@ -65,6 +65,12 @@ test "every flour springs back from a click that's near the glass" {
   expect_a_bounce(edit starter, each(-100.0, 100.0))
 }
 
+test "paste springs back as soon as it has been poured, even if no hours pass" {
+  set_time_limit(300s)
+  var starter = fed(:rye, seed: each(1..=4))
+  expect_a_bounce(edit starter, 0.0)
+}
+
 test "every flour caves in at a click, as soon as it's sour" {
   set_time_limit(300s)
   (seed, x) = each((1, 0.0), (2, 0.0), (3, 100.0))

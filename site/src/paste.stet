@@ -59,6 +59,10 @@ pub fn Paste.flow(edit self, freshness: F64, hours: F64, probe: Probe? = none) {
   }
 }
 
+// Gives poured paste the grip that it would have after half an hour's rest. Without that, it has
+// no shape to spring back to.
+pub fn Paste.knit(edit self) { strands.age(edit @strands, @parcels, 1.0, 5.0) }
+
 // Old paste has no bounce, and is slow to fill a hole.
 fn Paste.deaden(edit self, freshness: F64) {
   kept = 1.0 - 0.5 * (1.0 - freshness).powi(3)

@@ -60,6 +60,7 @@ pub fn Starter.step(edit self, hours: F64) {
   @paste.flow(@culture.freshness, hours, probe: probe)
   @survey()
   @jolt = max(0.0, @jolt - 2.5 * tick)
+  if 0.0 < @pour_left <= tick { @paste.knit() }
   @pour_left = max(0.0, @pour_left - tick)
 }
 
