@@ -1,5 +1,7 @@
 // A list of mischief, which ticks itself off as the player gets up to it.
+import ./culture { Age }
 import ./jar
+import ./paste { tick }
 import ./probe { Tool }
 import ./starter { Starter, flat_depth }
 
@@ -12,8 +14,26 @@ pub table Deed | label: Str {
   cave_in      | "Cave in an old batch with a finger"
 }
 
-// How things stood when the hand went into the paste.
-data Dip { tool: Tool, trapped: Int }
+// A dent that's shallower than this is hard to see.
+const least_dent = 30.0
+
+// The paste is judged between these times, in seconds after the finger has let go.
+const settling_time = 0.5
+const patience = 5.0
+
+// One push into the paste. `trapped` and `surface` are from when the hand went in, and `age` and
+// `kept`, the share of that gas that was left, are from when it let go. `dent` is how far the paste
+// is below `surface` now, at its lowest.
+data Dip {
+  tool: Tool,
+  trapped: Int,
+  surface: List<F64>,
+  age: Age = :young,
+  kept: F64 = 1.0,
+  dent: F64 = 0.0,
+  deepest: F64 = 0.0,
+  seconds_out: F64 = 0.0,
+}
 
 pub type Notebook { pub readonly done: Set<Deed> = Set(), dip: Dip? = none, walls_broken: Int = 0 }
 
@@ -23,7 +43,7 @@ pub fn Notebook.new() -> Notebook { Notebook {} }
 pub fn Notebook.watch(edit self, starter: Starter) {
   for event in starter.events {
     match event {
-      :touched => @dip = Dip { tool: starter.hand.tool, trapped: starter.gas.trapped() }
+      :touched => @begin_dip(starter)
       :thumped => @walls_broken = 0
       :joined(_) if starter.jolt > 0.0 => @walls_broken += 1
       else => {}
@@ -35,18 +55,49 @@ pub fn Notebook.watch(edit self, starter: Starter) {
   if max(starter.smears.left, starter.smears.right) > jar.floor - flat_depth { @done.add(:spill) }
 
   if @dip?.tool != starter.hand.tool or starter.is_being_fed() { @dip = none }
-  if starter.hand.entry is none and @dip.take() is some(dip) {
-    if outcome(dip, starter) is some(deed) { @done.add(deed) }
+  if edit @dip is some(dip) {
+    dip.follow(starter)
+    if dip.deed() is some(deed) { @done.add(deed) }
+    if dip.seconds_out > patience { @dip = none }
   }
 }
 
-fn outcome(dip: Dip, starter: Starter) -> Deed? {
-  kept = F64(starter.gas.trapped() + 1) / F64(dip.trapped + 1)
-  was_risen = dip.trapped >= 2000
-  match (dip.tool, starter.culture.age()) {
-    (:finger, :young) if kept > 0.85 => :bounce
-    (:finger, :sour) if was_risen and kept < 0.85 => :cave_in
-    (:spoon, _) if was_risen and kept <= 0.5 => :knock_back
+// A finger that goes back in before the paste has settled is still making the same dent.
+fn Notebook.begin_dip(edit self, starter: Starter) {
+  if edit @dip is some(dip) and dip.tool == :finger and dip.seconds_out < settling_time {
+    dip.seconds_out = 0.0
+    return
+  }
+
+  @dip = Dip { tool: starter.hand.tool, trapped: starter.gas.trapped(), surface: starter.surface() }
+}
+
+fn Dip.follow(edit self, starter: Starter) {
+  @dent = 0.0
+  for place, y in starter.surface() { @dent = max(@dent, y - @surface[place]) }
+  @deepest = max(@deepest, @dent)
+  if @seconds_out == 0.0 {
+    @age = starter.culture.age()
+    @kept = F64(starter.gas.trapped() + 1) / F64(@trapped + 1)
+  }
+
+  if starter.hand.entry is none { @seconds_out += tick }
+}
+
+fn Dip.deed(self) -> Deed? {
+  // Nobody is told that paste bounced unless it went down and came most of the way back, or that
+  // it caved in unless it's still down.
+  claim if result == Deed.bounce { @deepest >= 30.0 and @dent <= @deepest / 3.0 }
+  claim if result == Deed.cave_in { @dent >= 30.0 }
+
+  was_risen = @trapped >= 2000
+  has_settled = @seconds_out >= settling_time
+  is_back = has_settled and @deepest >= least_dent and @dent <= @deepest / 3.0
+  is_down = has_settled and @dent >= least_dent
+  match (@tool, @age) {
+    (:finger, :young) if is_back and @kept > 0.85 => :bounce
+    (:finger, :sour) if is_down and was_risen and @kept < 0.85 => :cave_in
+    (:spoon, _) if @seconds_out > 0.0 and was_risen and @kept <= 0.5 => :knock_back
     else => none
   }
 }

@@ -1,4 +1,5 @@
-import ./batches { aged }
+import ./batches { aged, fed, leave_until, rest }
+import ./culture { Flour }
 import ./point { Point }
 
 fn Notebook.follow(edit self, edit starter: Starter, ticks: Int, hours: F64 = 0.0) {
@@ -15,6 +16,76 @@ test "a prod is a bounce or a cave-in, depending on the batch" {
   starter.hand.release()
   notebook.follow(edit starter, 400)
   expect [Deed.bounce, Deed.cave_in, Deed.knock_back].filter(it => notebook.done.has(it)) == [deed]
+}
+
+fn click(edit starter: Starter) {
+  starter.hand.press()
+  starter.hand.release()
+}
+
+test "a bounce is ticked off once the surface is back, with any flour" {
+  set_time_limit(120s)
+  var starter = fed(each(Flour.all)), notebook = Notebook()
+  leave_until(edit starter, 0.96)
+  rest(edit starter, 60)
+  surface = starter.air.surface_at(0.0)
+  click(edit starter)
+  for _ in 0..180 {
+    notebook.follow(edit starter, 1)
+    if notebook.done.has(:bounce) { expect starter.air.surface_at(0.0) < surface + 35.0 }
+  }
+
+  expect notebook.done == Set.of([Deed.bounce])
+}
+
+test "young paste that keeps its gas and its dent hasn't bounced" {
+  // Paste that has been neither poured nor rested has no grip. The page never shows any.
+  var starter = Starter(1), notebook = Notebook()
+  rest(edit starter, 60)
+  surface = starter.air.surface_at(0.0)
+  click(edit starter)
+  notebook.follow(edit starter, 400)
+  expect starter.culture.age() == :young and starter.gas.escaped == 0
+  expect starter.air.surface_at(0.0) > surface + 30.0
+  expect notebook.done.is_empty()
+}
+
+test "a second click that comes at once doesn't lose a cave-in" {
+  set_time_limit(120s)
+  var starter = aged(16), notebook = Notebook()
+  click(edit starter)
+  while starter.hand.is_pushing() { notebook.follow(edit starter, 1) }
+  notebook.follow(edit starter, 10)
+  expect not notebook.done.has(:cave_in)
+  click(edit starter)
+  notebook.follow(edit starter, 400)
+  expect notebook.done.has(:cave_in)
+}
+
+test "a prod only counts if both the surface and the gas do as its deed says" {
+  bounce = Dip {
+    tool: :finger,
+    trapped: 2000,
+    surface: [],
+    dent: 30.0,
+    deepest: 90.0,
+    seconds_out: 0.5,
+  }
+
+  expect bounce.deed() == Deed.bounce
+  expect Dip { ..bounce, dent: 31.0 }.deed() is none
+  expect Dip { ..bounce, dent: 0.0, deepest: 29.0 }.deed() is none
+  expect Dip { ..bounce, kept: 0.85 }.deed() is none
+  expect Dip { ..bounce, age: :lively }.deed() is none
+  expect Dip { ..bounce, seconds_out: 0.4 }.deed() is none
+
+  cave_in = Dip { ..bounce, age: :sour, kept: 0.84 }
+  expect cave_in.deed() == Deed.cave_in
+  expect Dip { ..cave_in, dent: 29.0 }.deed() is none
+  expect Dip { ..cave_in, kept: 0.85 }.deed() is none
+  expect Dip { ..cave_in, trapped: 1999 }.deed() is none
+  expect Dip { ..cave_in, age: :ripe }.deed() is none
+  expect Dip { ..cave_in, seconds_out: 0.4 }.deed() is none
 }
 
 test "a batch that's left alone only lifts its lid and spills" {

@@ -171,10 +171,12 @@ fn Starter.vent(edit self, is_open: [Bool]) {
   @gas.vent(is_open)
 }
 
-// The y of the top of the paste, averaged across the jar.
-pub fn Starter.level(self) -> F64 {
-  List.filled_by(15, i => @air.surface_at(F64(i - 7) * 20.0)).sum() / 15.0
+// The y of the top of the paste, at 15 places across the jar.
+pub fn Starter.surface(self) -> List<F64> {
+  List.filled_by(15, i => @air.surface_at(F64(i - 7) * 20.0))
 }
+
+pub fn Starter.level(self) -> F64 { @surface().sum() / 15.0 }
 
 // The depth of the paste, where 1 is flat and 2 has doubled.
 pub fn Starter.rise(self) -> F64 { (jar.floor - @level()) / flat_depth }
