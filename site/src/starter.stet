@@ -147,11 +147,9 @@ fn Starter.ferment(edit self, hours: F64) {
 }
 
 fn Starter.join_pockets(edit self) {
-  for wall in walls.give_way(edit @gas, walls.find(@paste, @toughness())) {
-    emptied = if @gas.pockets[wall.first] == 0 { wall.first } else { wall.second }
-    filled = wall.first + wall.second - emptied
-    @paste.parcels[emptied].drains_into = filled
-    @events.push(:joined(@gas.pockets[filled]))
+  for join in walls.give_way(edit @gas, walls.find(@paste, @toughness())) {
+    @paste.parcels[join.emptied].drains_into = join.filled
+    @events.push(:joined(join.units))
   }
 }
 

@@ -1,4 +1,6 @@
 import ./batches { aged, leave, rest }
+import ./parcel { Parcel }
+import ./strands { Strand }
 
 test "the first gas stays dissolved, and the paste stays at the rubber band" {
   starter = aged(1)
@@ -52,6 +54,22 @@ test "a thump breaks the weakest walls, and the rest hold" {
   expect starter.gas.pocket_count() == before
   rest(edit starter, 60)
   expect before / 2 < starter.gas.pocket_count() < before - 10
+}
+
+test "when one pocket joins a second and that joins a third, each join is shown as it happened" {
+  var starter = Starter(1)
+  starter.gas.make(6000)
+  for pocket, units in [1000, 1500, 3500] {
+    starter.gas.trap(pocket, units)
+    at = Point(F64(pocket - 1) * 60.0, -100.0)
+    starter.paste.parcels[pocket] = Parcel { at, hollow: 30.0, radius: 30.0 }
+  }
+
+  starter.paste.strands = [Strand { first: 0, second: 1 }, Strand { first: 1, second: 2 }]
+  starter.step(0.0)
+  expect starter.gas.pockets[..3] == [0, 0, 6000]
+  expect starter.events == [:joined(2500), :joined(6000)]
+  expect starter.paste.parcels[..3].map(parcel => parcel.drains_into) == [some(1), some(2), none]
 }
 
 test "a feed clears up the spills and refills the jar, and the batch rises again" {

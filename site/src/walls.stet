@@ -47,8 +47,11 @@ fn luck(place: Int) -> F64 { 0.8 + F64(place * 37 % 71) / 100.0 }
 
 fn hundredths(amount: F64) -> Int { (amount * 100.0).to_int_clamped(0, 100_000) }
 
-// Joins the pockets whose walls have failed, and returns those walls.
-pub fn give_way(edit gas: Gas, walls: [Wall]) -> List<Wall> {
+// One pocket has gone into another, which then held `units`.
+pub data Join { emptied: Int, filled: Int, units: Int }
+
+// Joins the pockets whose walls have failed, and returns those joins in order.
+pub fn give_way(edit gas: Gas, walls: [Wall]) -> List<Join> {
   claim every pocket, held in old gas.pockets {
     gas.pockets[pocket] == held or walls.any(wall => wall.borders(pocket) and wall.has_failed())
   }
@@ -56,10 +59,17 @@ pub fn give_way(edit gas: Gas, walls: [Wall]) -> List<Wall> {
   claim gas.made == old gas.made and gas.dissolved == old gas.dissolved
   claim gas.escaped == old gas.escaped
 
-  var fallen = List<Wall>()
+  var joins = List<Join>()
   for wall in walls {
-    if gas.join(wall) { fallen.push(wall) }
+    if not gas.join(wall) { continue }
+    (emptied, filled) = if gas.pockets[wall.first] == 0 {
+      (wall.first, wall.second)
+    } else {
+      (wall.second, wall.first)
+    }
+
+    joins.push(Join { emptied, filled, units: gas.pockets[filled] })
   }
 
-  fallen
+  joins
 }
