@@ -3,12 +3,27 @@
 import ./gas { Gas, Wall }
 import ./parcel { Parcel }
 import ./paste { Paste }
+import ./rules
 
 // Pockets that are further apart than this have a lump of paste between them, and not a wall.
 pub const widest_gap = 2.0
 
 // Every wall in the paste.
 pub fn find(paste: Paste, gluten: F64) -> List<Wall> {
+  // No wall is made up.
+  claim every wall in result {
+    paste.strands.any(strand => strand.first == wall.first and strand.second == wall.second)
+      and rules.are_touching(paste.parcels, wall.first, wall.second)
+      and between(paste.parcels, wall.first, wall.second, gluten) == wall
+  }
+
+  // None is missed.
+  claim every strand in paste.strands {
+    if rules.are_touching(paste.parcels, strand.first, strand.second) {
+      result.any(wall => wall.first == strand.first and wall.second == strand.second)
+    }
+  }
+
   var found = List<Wall>()
   for strand in paste.strands {
     if between(paste.parcels, strand.first, strand.second, gluten) is some(wall) {
@@ -52,8 +67,27 @@ pub data Join { emptied: Int, filled: Int, units: Int }
 
 // Joins the pockets whose walls have failed, and returns those joins in order.
 pub fn give_way(edit gas: Gas, walls: [Wall]) -> List<Join> {
+  claim gas.pockets.size == old gas.pockets.size
+  claim every pocket, units in gas.pockets {
+    units == rules.after_joins(old gas.pockets, walls, pocket)
+  }
+
+  // No failed wall is left standing between two pockets.
+  claim every wall in walls {
+    wall.stretch <= wall.strength
+      or gas.pockets.get(wall.first) == 0
+      or gas.pockets.get(wall.second) == 0
+  }
+
+  // A pocket is never split, and none appears from nowhere.
   claim every pocket, held in old gas.pockets {
-    gas.pockets[pocket] == held or walls.any(wall => wall.borders(pocket) and wall.has_failed())
+    gas.pockets[pocket] == 0 or 0 < held <= gas.pockets[pocket]
+  }
+
+  // A pocket whose walls all hold stays as it was.
+  claim every pocket, held in old gas.pockets {
+    gas.pockets[pocket] == held
+      or walls.any(wall => wall.borders(pocket) and wall.stretch > wall.strength)
   }
 
   claim gas.made == old gas.made and gas.dissolved == old gas.dissolved

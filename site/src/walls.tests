@@ -26,6 +26,18 @@ test "pockets that don't touch never join, however large and weak they are" {
   expect not joins(pair(60.0, 2.5), 0.0)
 }
 
+test "walls give way in turn, and one whose pocket has already gone is passed over" {
+  var gas = Gas(6)
+  gas.make(100)
+  for pocket, units in [10, 20, 30, 7, 7, 9] { gas.trap(pocket, units) }
+  walls = [(0, 1, 6), (0, 2, 6), (2, 1, 6), (3, 4, 6), (3, 5, 5)].map(
+    ((first, second, stretch)) => Wall { first, second, stretch, strength: 5 }
+  )
+  joins = give_way(edit gas, walls).map(join => (join.emptied, join.filled, join.units))
+  expect joins == [(0, 1, 30), (1, 2, 60), (4, 3, 14)]
+  expect gas.pockets == [0, 0, 60, 14, 0, 9]
+}
+
 test "only a large pocket at the surface bursts" {
   expect bursts(Parcel { at: Point {}, hollow: 30.0, is_exposed: true }, 0, 0.5)
   expect not bursts(Parcel { at: Point {}, hollow: 8.0, is_exposed: true }, 0, 0.5)
