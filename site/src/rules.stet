@@ -2,6 +2,8 @@
 // from the code that they judge.
 import ./gas { Wall }
 import ./parcel { Parcel }
+import ./probe { Probe }
+import ./walls { skin_strength }
 
 // There's a wall between two pockets if a strand ties their parcels, and this is true of them.
 pub spec fn are_touching(parcels: [Parcel], first: Int, second: Int) -> Bool {
@@ -12,9 +14,9 @@ pub spec fn are_touching(parcels: [Parcel], first: Int, second: Int) -> Bool {
 
 // What a pocket holds once each of the walls has had its turn. If a wall is stretched past its
 // strength and still has gas on both sides, the larger pocket takes all of the smaller one's.
-pub spec fn after_joins(pockets: [Int], walls: [Wall], pocket: Int) -> Int {
-  wall = walls.last() else return pockets.get(pocket) else 0
-  earlier = walls[..walls.size - 1]
+pub spec fn after_joins(pockets: [Int], found: [Wall], pocket: Int) -> Int {
+  wall = found.last() else return pockets.get(pocket) else 0
+  earlier = found[..found.size - 1]
   first = after_joins(pockets, earlier, wall.first)
   second = after_joins(pockets, earlier, wall.second)
   gives_way = wall.stretch > wall.strength and first > 0 and second > 0
@@ -27,4 +29,30 @@ pub spec fn after_joins(pockets: [Int], walls: [Wall], pocket: Int) -> Int {
   }
 
   after_joins(pockets, earlier, pocket)
+}
+
+// Only the gluten and a thump set the strength of walls and skins. The hand has no say in it.
+pub spec fn toughness(gluten: F64, jolt: F64) -> F64 { gluten * (1.0 - 0.55 * jolt) }
+
+// A pocket bursts by itself only at the surface, and only because of its size.
+pub spec fn has_outgrown_skin(parcel: Parcel, pocket: Int, toughness: F64) -> Bool {
+  parcel.is_exposed and parcel.hollow > skin_strength(pocket, toughness)
+}
+
+// A tool opens a pocket at the surface that's within a skin's thickness of it. A spoon opens any,
+// and a finger only one that's too large for its gluten.
+pub spec fn is_opened(parcel: Parcel, probe: Probe, gluten: F64) -> Bool {
+  is_torn = probe.tool == :spoon or parcel.hollow > 20.0 * gluten * gluten
+  parcel.is_exposed and probe.gap_to(parcel) < 10.0 and is_torn
+}
+
+// Whether nothing has changed that decides if a pocket bursts or is opened.
+pub spec fn have_kept_shape(before: [Parcel], after: [Parcel]) -> Bool {
+  after.size == before.size and every i, parcel in before {
+    identical(after[i], Parcel {
+      ..parcel,
+      strain: after[i].strain,
+      drains_into: after[i].drains_into,
+    })
+  }
 }

@@ -9,6 +9,7 @@ import ./jar
 import ./paste { Paste, parcel_count, parcels_kept, tick }
 import ./point { Point }
 import ./probe { Probe }
+import ./rules
 import ./smears { Smears }
 import ./walls
 
@@ -48,9 +49,42 @@ pub fn Starter.new(seed: Int) -> Starter {
 
 // Moves on by one tick, in which `hours` pass for the yeast.
 pub fn Starter.step(edit self, hours: F64) {
+  spec risen = fermented(old self, hours)
+  spec gluten = risen.culture.gluten()
+  spec toughness = rules.toughness(gluten, old @jolt)
+  spec found = walls.find(old @paste, toughness)
+
+  // After the yeast's turn, each pocket has just what the failed walls leave it, unless it bursts
+  // or the tool opens it. Then it's empty. Only a hand that's high above the jar may pass one by.
+  claim every pocket, parcel in old @paste.parcels {
+    joined = rules.after_joins(risen.gas.pockets, found, pocket)
+    is_hand_near = @hand.tip.y > -560.0
+    if rules.has_outgrown_skin(parcel, pocket, toughness) {
+      @gas.pockets[pocket] == 0
+    } else if rules.is_opened(parcel, @hand.probe(), gluten) {
+      @gas.pockets[pocket] == 0 or (not is_hand_near and @gas.pockets[pocket] == joined)
+    } else {
+      @gas.pockets[pocket] == joined
+    }
+  }
+
+  // Whatever the player does, nothing but the yeast touches a buried pocket whose walls all hold.
+  claim every pocket, parcel in old @paste.parcels {
+    parcel.is_exposed
+      or found.any(wall => wall.borders(pocket) and wall.stretch > wall.strength)
+      or @gas.pockets[pocket] == risen.gas.pockets[pocket]
+  }
+
+  // So the gas that the pockets lose has all escaped.
+  claim @gas.made == risen.gas.made and @gas.dissolved == risen.gas.dissolved
+
+  // Nor can a poke get at far pockets by weakening the whole jar for the next tick.
+  claim identical(@culture, risen.culture)
+  claim identical(@jolt, max(0.0, old @jolt - 2.5 * tick))
+
+  @ferment(hours)
   @events.clear()
   if @jolt == 1.0 { @events.push(:thumped) }
-  @ferment(hours)
   @join_pockets()
   @burst_skins()
   probe = @move_hand()
@@ -62,6 +96,13 @@ pub fn Starter.step(edit self, hours: F64) {
   @jolt = max(0.0, @jolt - 2.5 * tick)
   if 0.0 < @pour_left <= tick { @paste.knit() }
   @pour_left = max(0.0, @pour_left - tick)
+}
+
+// The jar as it is once the yeast has had its turn in a tick. This is for claims and tests.
+pub fn fermented(starter: Starter, hours: F64) -> Starter {
+  var risen = copy starter
+  risen.ferment(hours)
+  risen
 }
 
 pub fn Starter.is_being_fed(self) -> Bool { @pour_left > 0.0 }
@@ -94,6 +135,10 @@ pub fn Starter.toughness(self) -> F64 { @culture.gluten() * (1.0 - 0.55 * @jolt)
 
 // Returns the part of the hand that can meet the paste, or none if the hand is away.
 fn Starter.move_hand(edit self) -> Probe? {
+  claim if result is some(probe) { identical(probe, @hand.probe()) }
+  claim if @hand.tip.y > -560.0 { result is not none }
+  claim rules.have_kept_shape(old @paste.parcels, @paste.parcels)
+
   was_clear = @hand.entry is none
   @hand.move(@air, @paste.lid.angle, tick)
   if was_clear and @hand.entry is not none { @events.push(:touched) }
@@ -136,6 +181,13 @@ fn Starter.survey(edit self) {
 // Gas that the paste can't keep dissolved comes out in pockets. As the gluten rots, gas leaks back
 // out of them and seeps away.
 fn Starter.ferment(edit self, hours: F64) {
+  // Pockets trade gas only with the paste. They all take theirs in before any leaks, so this can't
+  // pass gas from one to another.
+  claim never uses Gas.join
+  claim never uses Gas.vent
+  claim before Gas.trap(_, _, _) { not Gas.dissolve called }
+  claim identical(self, Starter { ..old self, culture: @culture, gas: @gas, rng: @rng })
+
   @gas.make(@culture.ferment(hours, @warmth))
   surplus = F64(max(0, @gas.dissolved - @warmth.solubility)) * min(1.0, 4.0 * hours)
   room = 1.0 - F64(@gas.pocket_count()) / 420.0
@@ -147,6 +199,19 @@ fn Starter.ferment(edit self, hours: F64) {
 }
 
 fn Starter.join_pockets(edit self) {
+  spec found = walls.find(old @paste, rules.toughness(old @culture.gluten(), old @jolt))
+  claim @gas.pockets.size == old @gas.pockets.size
+  claim every pocket, units in @gas.pockets {
+    units == rules.after_joins(old @gas.pockets, found, pocket)
+  }
+
+  claim every pocket, held in old @gas.pockets {
+    @gas.pockets[pocket] == held
+      or found.any(wall => wall.borders(pocket) and wall.stretch > wall.strength)
+  }
+
+  claim rules.have_kept_shape(old @paste.parcels, @paste.parcels)
+
   for join in walls.give_way(edit @gas, walls.find(@paste, @toughness())) {
     @paste.parcels[join.emptied].drains_into = join.filled
     @events.push(:joined(join.units))
@@ -154,6 +219,11 @@ fn Starter.join_pockets(edit self) {
 }
 
 fn Starter.burst_skins(edit self) {
+  claim every pocket, parcel in @paste.parcels {
+    bursts = rules.has_outgrown_skin(parcel, pocket, rules.toughness(@culture.gluten(), @jolt))
+    @gas.pockets[pocket] == if bursts { 0 } else { old @gas.pockets[pocket] }
+  }
+
   toughness = @toughness()
   @vent(List.filled_by(@paste.parcels.size, i => walls.bursts(@paste.parcels[i], i, toughness)))
 }

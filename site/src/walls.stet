@@ -54,8 +54,11 @@ fn stretch_of(first: Parcel, second: Parcel) -> F64 {
 
 // Whether a pocket at the surface has outgrown its skin.
 pub fn bursts(parcel: Parcel, pocket: Int, gluten: F64) -> Bool {
-  parcel.is_exposed and parcel.hollow > (2.0 + 26.0 * gluten) * luck(pocket)
+  parcel.is_exposed and parcel.hollow > skin_strength(pocket, gluten)
 }
+
+// The radius of the largest pocket that a skin can hold.
+pub fn skin_strength(pocket: Int, gluten: F64) -> F64 { (2.0 + 26.0 * gluten) * luck(pocket) }
 
 // Paste is never mixed evenly, so some of it is nearly twice as tough as the rest.
 fn luck(place: Int) -> F64 { 0.8 + F64(place * 37 % 71) / 100.0 }
