@@ -1,10 +1,21 @@
 // A jar of sourdough starter to prod, stir and thump.
 import widgets/shortcuts
 import ./controls
+import ./foam
+import ./gas { Gas }
 import ./readings
 import ./sound
 import ./stage { Stage }
+import ./starter { Starter }
 import ./kitchen
+
+// No handler, nor anything that it calls, has another way to move gas than those that the claims in
+// starter.stet cover.
+claim never uses Gas.make except [Starter.ferment]
+claim never uses Gas.trap except [foam.seed, foam.swell]
+claim never uses Gas.dissolve except [foam.leak]
+claim never uses Gas.join except [Starter.join_pockets]
+claim never uses Gas.vent except [Starter.burst_skins, Starter.poke, Starter.feed]
 
 type Move = prod | stir | thump | feed
 

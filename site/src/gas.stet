@@ -19,6 +19,9 @@ pub type Gas {
   claim @dissolved >= 0 and @escaped >= 0
   claim every units in @pockets { units >= 0 }
 
+  // Gas is never unmade, and what has escaped never comes back.
+  claim every method { @made >= old @made and @escaped >= old @escaped }
+
 pub fn Gas.new(parcel_count: Size) -> Gas {
   claim result.made == 0 and result.pockets.size == parcel_count
 

@@ -25,20 +25,30 @@ const rotten = 0.42
 pub type Event = joined(units: Int) | vented(at: Point, units: Int) | touched | thumped
 
 // `jolt` is 1 at a thump, and soon dies away. `pour_left` is the seconds until a feed is over.
-// `events` has what happened in the latest tick.
-pub data Starter {
-  culture: Culture = Culture {},
-  warmth: Warmth = :mild,
-  gas: Gas,
-  paste: Paste,
-  air: Air,
+// `events` has what happened in the latest tick. Of all that decides where gas goes, other files
+// can write only the hand and the warmth.
+pub type Starter {
+  pub readonly culture: Culture = Culture {},
+  pub warmth: Warmth = :mild,
+  pub readonly gas: Gas,
+  pub readonly paste: Paste,
+  pub readonly air: Air,
   rng: Rng,
-  hand: Hand = Hand {},
-  jolt: F64 = 0.0,
-  pour_left: F64 = 0.0,
-  smears: Smears = Smears(),
-  events: List<Event> = [],
+  pub hand: Hand = Hand {},
+  pub readonly jolt: F64 = 0.0,
+  pub readonly pour_left: F64 = 0.0,
+  pub smears: Smears = Smears(),
+  pub readonly events: List<Event> = [],
 }
+  claim @gas.pockets.size == @paste.parcels.size
+
+  // The count never starts over, and gas that has escaped never comes back.
+  claim every method {
+    @gas.made >= old @gas.made and @gas.escaped >= old @gas.escaped
+  }
+
+  // Only a tick or a feed moves any gas.
+  claim every pub method except [step, feed] { identical(@gas, old @gas) }
 
 pub fn Starter.new(seed: Int) -> Starter {
   var rng = random.new(seed)
@@ -78,7 +88,7 @@ pub fn Starter.step(edit self, hours: F64) {
   // So the gas that the pockets lose has all escaped.
   claim @gas.made == risen.gas.made and @gas.dissolved == risen.gas.dissolved
 
-  // Nor can a poke get at far pockets by weakening the whole jar for the next tick.
+  // The hand can't weaken the whole jar for the next tick, by its gluten or by a jolt.
   claim identical(@culture, risen.culture)
   claim identical(@jolt, max(0.0, old @jolt - 2.5 * tick))
 
@@ -90,6 +100,13 @@ pub fn Starter.step(edit self, hours: F64) {
   probe = @move_hand()
   if probe is some(tool) { @poke(tool) }
   if @culture.gluten() < rotten and not @events.is_empty() { @hand.stumble() }
+  @move_paste(hours, probe)
+}
+
+fn Starter.move_paste(edit self, hours: F64, probe: Probe?) {
+  claim identical(@gas, old @gas) and identical(@hand, old @hand)
+  claim identical(@culture, old @culture) and identical(@jolt, max(0.0, old @jolt - 2.5 * tick))
+
   for pocket, edit parcel in @paste.parcels { parcel.fit(@gas.pockets[pocket], tick) }
   @paste.flow(@culture.freshness, hours, probe: probe)
   @survey()
@@ -110,6 +127,14 @@ pub fn Starter.is_being_fed(self) -> Bool { @pour_left > 0.0 }
 // Swaps most of the paste for fresh. The gas in what's thrown away is counted as escaped.
 pub fn Starter.feed(edit self, flour: Flour) {
   claim @gas.made == old @gas.made
+  claim if old @is_being_fed() { identical(self, old self) } else { @culture.flour == flour }
+
+  // A pocket either stays in the jar just as it was, or is thrown away whole with its parcel.
+  claim every pocket, parcel in @paste.parcels {
+    was = old @paste.parcels[pocket]
+    is_kept = identical(parcel.at, was.at) and @gas.pockets[pocket] == old @gas.pockets[pocket]
+    is_kept or (@gas.pockets[pocket] == 0 and parcel.hollow == 0.0)
+  }
 
   if @is_being_fed() { return }
   @gas.vent(@paste.refresh(edit @rng))
@@ -153,9 +178,9 @@ fn Starter.move_hand(edit self) -> Probe? {
 
 // A poke empties the pockets that it opens, and leaves every other just as it was.
 fn Starter.poke(edit self, probe: Probe) {
-  claim every pocket, held in old @gas.pockets {
-    @gas.pockets[pocket]
-      == if probe.opens(@paste.parcels[pocket], @culture.gluten()) { 0 } else { held }
+  claim every pocket, parcel in @paste.parcels {
+    is_opened = rules.is_opened(parcel, probe, @culture.gluten())
+    @gas.pockets[pocket] == if is_opened { 0 } else { old @gas.pockets[pocket] }
   }
 
   claim @gas.made == old @gas.made and @gas.dissolved == old @gas.dissolved
@@ -231,6 +256,9 @@ fn Starter.burst_skins(edit self) {
 fn Starter.vent(edit self, is_open: [Bool]) {
   proved require is_open.size == @paste.parcels.size
   proved require every pocket, parcel in @paste.parcels { parcel.is_exposed or not is_open[pocket] }
+  claim every pocket, held in old @gas.pockets {
+    @gas.pockets[pocket] == if is_open[pocket] { 0 } else { held }
+  }
 
   for pocket, units in @gas.pockets {
     if is_open[pocket] and units > 0 { @events.push(:vented(@paste.parcels[pocket].at, units)) }
