@@ -1,5 +1,6 @@
 import ./batches { aged, leave, rest }
 import ./parcel { Parcel }
+import ./referee { Referee }
 import ./strands { Strand }
 
 test "the first gas stays dissolved, and the paste stays at the rubber band" {
@@ -100,37 +101,22 @@ fn make_a_random_move(edit starter: Starter, edit dice: Rng) {
     11..=12 => starter.hand.tool = if dice.chance(0.5) { :spoon } else { :finger }
     13..=14 => starter.thump()
     15 => starter.feed(Flour.all[dice.below(3)])
+    16 => starter.warmth = Warmth.all[dice.below(3)]
     else => leave(edit starter, 1)
   }
 }
 
-// While no hours pass, a pocket changes only if it's by the air or one of its walls has failed, and
-// whatever escapes is seen to go.
-fn expect_a_fair_tick(edit starter: Starter) {
-  (before, parcels) = (copy starter.gas, copy starter.paste.parcels)
-  failed =
-    walls.find(starter.paste, starter.toughness()).filter(wall => wall.stretch > wall.strength)
-  starter.step(0.0)
-  for pocket, held in before.pockets {
-    if starter.gas.pockets[pocket] == held { continue }
-    is_vented = parcels[pocket].is_exposed and starter.gas.pockets[pocket] == 0
-    expect is_vented or failed.any(wall => wall.borders(pocket))
-  }
-
-  seen = starter.events.sum(event => if event is :vented(_, units) { units } else { 0 })
-  expect starter.gas.escaped == before.escaped + seen
-  expect starter.gas.made == before.made and starter.gas.dissolved == before.dissolved
-}
-
 test "any rough treatment keeps the rules, and keeps the paste in the kitchen" {
-  set_time_limit(120s)
+  set_time_limit(300s)
   seed = each(1..=6)
-  var starter = aged(8, seed: seed), dice = random.new(seed)
+  var starter = aged(8, seed: seed), dice = random.new(seed), referee = Referee {}
   for _ in 0..50 {
     make_a_random_move(edit starter, edit dice)
-    for _ in 0..15 { expect_a_fair_tick(edit starter) }
+    hours = [0.0, 0.0, 0.0025, 1.0 / 60.0][dice.below(4)]
+    for _ in 0..15 { referee.step(edit starter, hours) }
   }
 
+  expect referee.joined > 0 and referee.burst + referee.opened > 0
   expect starter.paste.parcels.all(
     parcel => parcel.at.x.abs() <= 400.0 and -1500.0 < parcel.at.y < 0.0
   )
