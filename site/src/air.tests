@@ -42,3 +42,18 @@ test "a pocket is buried under thick paste, even if it's against the glass" {
   expect Air(shelf(100) + [pocket]).touches(pocket)
   expect not Air(shelf(150) + [pocket]).touches(pocket)
 }
+
+test "a pocket is at the surface under a thin skin, and buried under a thick one" {
+  // The top of the shelf is at about -206, so a skin is the depth of the pocket's top below that.
+  (skin, is_exposed) = each((6.0, true), (13.0, false))
+  radius = each(5.0, 20.0, 60.0)
+  pocket = Parcel { at: Point(0.0, -206.0 + skin + radius), radius }
+  expect Air(shelf(150) + [pocket]).touches(pocket) == is_exposed
+}
+
+test "the air outside doesn't count, even for a pocket that's driven into the glass" {
+  // At its top speed, a parcel goes less than 2 units into the glass before it's pushed back.
+  radius = each(4.0, 11.0, 40.0)
+  pocket = Parcel { at: Point((152.0 - radius) * each(-1.0, 1.0), -100.0), radius }
+  expect not Air(shelf(150) + [pocket]).touches(pocket)
+}

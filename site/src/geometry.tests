@@ -37,7 +37,8 @@ pub fn gap_to_tool(hand: Hand, parcel: Parcel) -> F64 {
   length(aside, past_end) - 19.0 - parcel.radius
 }
 
-// A hand strains only the paste that's near it and on its side of the glass, and only while it's in.
+// A hand strains only the paste that's near it and on its side of the glass, and only while it's
+// in.
 pub fn strain(hand: Hand, parcel: Parcel, gluten: F64) -> F64 {
   is_outside = parcel.at.x.abs() >= 155.0 and parcel.at.y > -372.0
   if hand.entry is none or is_outside { return 0.0 }
@@ -89,7 +90,9 @@ fn open_air(parcels: [Parcel]) -> List<List<Bool>> {
   is_air
 }
 
-const directions: List<(Int, Int)> = [(1, 0), (1, 1), (0, 1), (-1, 1), (-1, 0), (-1, -1), (0, -1), (1, -1)]
+const directions: List<(Int, Int)> = [
+  (1, 0), (1, 1), (0, 1), (-1, 1), (-1, 0), (-1, -1), (0, -1), (1, -1),
+]
 
 // Whether each parcel has open air 10 units past its edge, in any of eight directions.
 pub fn exposed(parcels: [Parcel]) -> List<Bool> {

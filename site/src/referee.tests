@@ -35,10 +35,17 @@ pub fn Referee.step(edit self, edit starter: Starter, hours: F64) {
 // few for starting a pocket. While no hours pass, it allows nothing.
 fn expect_fair_yeast(before: Starter, risen: Starter, hours: F64) {
   if hours == 0.0 { expect risen.gas == before.gas }
-  dissolved = before.gas.dissolved + risen.gas.made - before.gas.made
-  surplus = F64(max(0, dissolved - before.warmth.solubility)) * min(1.0, 4.0 * hours)
+  made = risen.gas.made - before.gas.made
+  expect F64(made).is_near((before.culture.food - risen.culture.food) * 40_000.0, 1.0)
+
+  porosity = (1.0 - risen.culture.gluten()).powi(3)
+  seeped = F64(risen.gas.escaped - before.gas.escaped)
+  expect seeped.is_near((F64(risen.gas.dissolved) + seeped) * (0.12 + 5.0 * porosity) * hours, 1.0)
+
+  surplus =
+    F64(max(0, before.gas.dissolved + made - before.warmth.solubility)) * min(1.0, 4.0 * hours)
   all_walls = before.paste.parcels.sum(parcel => parcel.hollow) + 60.0
-  leak = (0.01 + 0.25 * (1.0 - risen.culture.gluten()).powi(3)) * hours
+  leak = (0.01 + 0.25 * porosity) * hours
   for pocket, parcel in before.paste.parcels {
     (held, now) = (F64(before.gas.pockets[pocket]), F64(risen.gas.pockets[pocket]))
     if held == 0.0 and now == 0.0 { continue }

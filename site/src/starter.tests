@@ -84,6 +84,20 @@ test "a feed clears up the spills and refills the jar, and the batch rises again
   expect starter.rise() > 2.0
 }
 
+test "a feed keeps 250 of the 850 parcels with their gas, and the rest of the gas escapes" {
+  var starter = aged(7)
+  before = copy starter
+  starter.feed(:white)
+  kept = List
+    .filled_by(850, i => i)
+    .filter(i => starter.paste.parcels[i].at == before.paste.parcels[i].at)
+  expect kept.size == 250
+  trapped = kept.sum(i => before.gas.pockets[i])
+  expect 0 < trapped < before.gas.trapped() and starter.gas.trapped() == trapped
+  expect F64(starter.gas.dissolved).is_near(F64(before.gas.dissolved) * 250.0 / 850.0, 1.0)
+  expect starter.gas.escaped == before.gas.made - trapped - starter.gas.dissolved
+}
+
 test "a second feed during the pour does nothing" {
   var starter = aged(3)
   starter.feed(:rye)
