@@ -14,6 +14,7 @@ import ./kitchen
 claim never uses Gas.make except [Starter.ferment]
 claim never uses Gas.trap except [foam.seed, foam.swell]
 claim never uses Gas.dissolve except [foam.leak]
+claim never uses Gas.fizz except [Starter.ferment, Starter.feed]
 claim never uses Gas.join except [Starter.join_pockets]
 claim never uses Gas.vent except [Starter.burst_skins, Starter.poke, Starter.feed]
 

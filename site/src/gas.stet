@@ -22,6 +22,9 @@ pub type Gas {
   // Gas is never unmade, and what has escaped never comes back.
   claim every method { @made >= old @made and @escaped >= old @escaped }
 
+  // These are the only ways into or out of a pocket, and app.stet says who may use each.
+  claim every method except [trap, dissolve, join, vent] { @pockets == old @pockets }
+
 pub fn Gas.new(parcel_count: Size) -> Gas {
   claim result.made == 0 and result.pockets.size == parcel_count
 
