@@ -65,6 +65,18 @@ test "every flour springs back from a click that's near the glass" {
   expect_a_bounce(edit starter, each(-100.0, 100.0))
 }
 
+test "every flour springs back from a finger that's held down" {
+  set_time_limit(300s)
+  var starter = fed(each(Flour.all), seed: each(1, 2))
+  leave_until(edit starter, 0.96)
+  rest(edit starter, 60)
+  surface = starter.air.surface_at(0.0)
+  prod(edit starter)
+  dent = starter.air.surface_at(0.0) - surface
+  rest(edit starter, 180)
+  expect dent > 80.0 and starter.air.surface_at(0.0) - surface < dent / 3.0
+}
+
 test "paste springs back as soon as it has been poured, even if no hours pass" {
   set_time_limit(300s)
   var starter = fed(:rye, seed: each(1..=4))
