@@ -23,17 +23,24 @@ The keys are P, S, T and F. With the focus on the jar, the arrows move your hand
 
 ## The rules, and what's proved
 
-**All gas made is counted in whole units, as dissolved, trapped or escaped.** It's proved that the three always add up to what was made, that no count goes below zero, and that escaped gas never comes back. The count runs on across feeds, and the gas in paste that's thrown away counts as escaped.
+In each tick the yeast has its turn, then walls fail, then skins burst, and then the hand pokes. The proofs cover the whole tick that the page runs, whether or not hours pass, but say nothing of one that panics. The compiler checks that the page has no other way to move gas than a tick or a feed.
 
-**Pockets join only when the wall between them fails.** It's proved that a join happens exactly when a wall is stretched past its strength and has gas on both sides, that the joined pocket has all the gas of both, and that no other pocket changes. Finding the walls and working out their stretch and strength is only tested. Apart from joining, a pocket takes in dissolved gas and leaks some back as the hours pass.
+**All gas made is counted in whole units, as dissolved, trapped or escaped.** It's proved that the three always add up to what was made, that no count goes below zero, and that nothing that's done to a jar brings escaped gas back. A thump moves no gas by itself, and a feed either keeps a pocket as it was or throws it away whole. The count runs on across feeds, and the gas that's thrown away counts as escaped. How much a feed throws away is only tested, and so is that the page keeps one jar and shows its count.
 
-**A poke vents only the pockets that it opens to the air.** It's proved that a finger or a spoon empties each pocket that it opens and leaves every other as it was, and that it never opens one that's marked as buried or is more than a skin's thickness from the tool. Marking which pockets are buried, and measuring that distance, is only tested. A poke also strains the walls near it, which may then fail by the rule above. A pocket at the surface can burst by itself too, if it outgrows its skin.
+**Pockets join only when the wall between them fails.** It's proved that a tick takes each wall in turn, and joins its pockets exactly when it's stretched past its strength and still has gas on both sides. The larger pocket gets all the gas of both, and no other changes. It's also proved that the walls are just those between pockets that touch and are tied by a strand. Tying the strands, measuring the gaps, and working out each stretch and strength are only tested. Pockets that have just met may wait a tick for their strand.
+
+In the yeast's turn, pockets take in dissolved gas and leak some back. It's proved that this turn joins and vents nothing, and that no pocket takes gas in after any has leaked, so it can't pass gas from one to another. The amounts are only tested.
+
+**A poke vents only the pockets that it opens to the air.** It's proved that a tick vents a pocket only if it's marked as being at the surface, and either has outgrown its skin or is opened by the tool. A tool opens only what's within a skin's thickness of it, and a finger spares a pocket that's small for its gluten. Those pockets are all emptied, though a hand that's high above the jar may pass one by. A skin's strength depends on the gluten and on a thump, and never on the hand. Marking the surface, sizing each pocket, measuring its distance from the tool, and the figures for a skin's strength are only tested. A poke also strains the walls near it, which may then fail by the rule above.
+
+**The list of mischief goes by the surface.** It's proved that a prod counts as a bounce only if it made a clear dent and at least two thirds of that came back, and as a cave-in only if a clear dent is left. Measuring the dent is only tested.
 
 ## What's only tested
 
-- How the paste moves: rising, springing back, caving in, lifting the lid and spilling. These are tried on a few fixed seeds, and the size of a cave-in varies from jar to jar.
-- That the rules hold from tick to tick under random play.
-- The yeast, the page's words and figures, the list of mischief, and the shapes of the pockets.
+- The geometry and the amounts that feed the rules. A referee works out the walls, the air and the tool's reach with its own code, and expects the exact gas in every pocket after each tick, given the yeast's turn. It checks that turn to within a few units. It watches prodding, stirring, thumping, random play and jars that are left alone. It has its own copy of the figures, so a retuned wall, skin, tool or leak has to be changed there too.
+- That a young batch springs back, and an old one caves in, with each of the three flours. Five seconds after a click, a young batch usually keeps about an eighth of its dent, and seldom over a quarter. A finger that's held down can leave about a third.
+- Rising, lifting the lid and spilling, with white flour. All of the motion is tried on a few fixed seeds, and the size of a cave-in varies from jar to jar.
+- The yeast, the page's words and figures, the rest of the list of mischief, and the shapes of the pockets.
 - The pointer, touch and the keyboard, including gestures that are interrupted.
 
 Tests read only a few pixels of the picture. They run the sounds, but nobody has listened to them. The physics is tuned to be fun, and isn't a guide to baking.
@@ -45,6 +52,7 @@ The paste is 850 soft, sticky discs, tied by strands of gluten. Any of them can 
 | Part | Files |
 |-|-|
 | The rules | gas, walls, probe, and starter, which ties everything together |
+| What judges them | rules, for the claims, and referee.tests and geometry.tests |
 | The yeast | culture, foam |
 | The physics | parcel, strands, paste, lid, hand, jar, air |
 | What's shown | outline, crumb, smears, puffs, mood, notebook, camera |
