@@ -57,6 +57,17 @@ test "a thump breaks the weakest walls, and the rest hold" {
   expect before / 2 < starter.gas.pocket_count() < before - 10
 }
 
+test "drumming on the counter leaves a young batch in its jar" {
+  set_time_limit(120s)
+  var starter = aged(3)
+  for _ in 0..60 {
+    starter.thump()
+    rest(edit starter, 14)
+  }
+
+  expect starter.paste.parcels.count(parcel => jar.holds(parcel.at)) == 850
+}
+
 test "when one pocket joins a second and that joins a third, each join is shown as it happened" {
   var starter = Starter(1)
   starter.gas.make(6000)
