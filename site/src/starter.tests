@@ -146,3 +146,38 @@ test "any rough treatment keeps the rules, and keeps the paste in the kitchen" {
     parcel => parcel.at.x.abs() <= 400.0 and -1500.0 < parcel.at.y < 0.0
   )
 }
+
+type Fidget = thump | prod | stir | feed_and_thump
+
+fn fidget(edit starter: Starter, how: Fidget, edit dice: Rng) {
+  match how {
+    :thump => starter.thump()
+    :prod | :stir => {
+      starter.hand.tool = if how == :stir { :spoon } else { :finger }
+      starter.hand.aim_at(Point(dice.float() - 0.5, -dice.float()) * 400.0)
+      starter.hand.press()
+      starter.hand.release()
+    }
+    :feed_and_thump => {
+      starter.feed(:white)
+      starter.thump()
+    }
+  }
+}
+
+// A held key comes round about every other tick, and a quick finger every 13 to 20.
+test "no move throws a batch out of its jar, however quickly it's repeated" {
+  set_time_limit(300s)
+  (how, ticks) = (each(Fidget.all), each(2, 14, 17, 20, 26))
+  var starter = aged(each(3, 18)), dice = random.new(ticks)
+  held = starter.paste.parcels.count(parcel => jar.holds(parcel.at))
+  for _ in 0..600 / ticks {
+    fidget(edit starter, how, edit dice)
+    rest(edit starter, ticks)
+  }
+
+  while starter.is_being_fed() { starter.step(0.0) }
+
+  // That leaves room for a few splashes.
+  expect starter.paste.parcels.count(parcel => jar.holds(parcel.at)) > held - 20
+}
