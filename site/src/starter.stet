@@ -150,9 +150,14 @@ pub fn Starter.thump(edit self) {
   claim identical(@gas, old @gas)
 
   if @jolt > 0.5 { return }
+
+  // A thump only tops up what's left of the last, so that no rhythm can outpull gravity.
+  force = 1.0 - @jolt
   @jolt = 1.0
-  @paste.lid.spin += 0.9
-  for edit parcel in @paste.parcels { parcel.velocity += Point(@rng.float() - 0.5, -0.6) * 220.0 }
+  @paste.lid.spin += 0.9 * force
+  for edit parcel in @paste.parcels {
+    parcel.velocity += Point(@rng.float() - 0.5, -0.6) * (220.0 * force)
+  }
 }
 
 // The strength that walls and skins have just now.
