@@ -1,5 +1,6 @@
 import ./batches { aged, fed, leave_until, prod, rest }
 import ./culture { Flour }
+import ./referee { Referee }
 import ./starter { Starter }
 
 // How far the paste under the finger went down, and how far down it still was five seconds later.
@@ -105,6 +106,23 @@ test "a hand that only hovers touches nothing, and goes away" {
   expect -500.0 < starter.hand.tip.y < starter.level() - tool_radius
   rest(edit starter, 240)
   expect starter.gas.escaped == escaped and starter.paste.lid.angle < 0.01
+}
+
+test "a hand that's only moved across a caved-in batch lets no gas out" {
+  set_time_limit(120s)
+  (hours, seed, x) = each((11, 2, 108.0), (12, 3, -108.0))
+  var starter = aged(hours, seed: seed), referee = Referee {}
+  starter.hand.aim_at(Point(x, -150.0))
+  starter.hand.press()
+  starter.hand.release()
+  while starter.hand.is_pushing() { starter.step(0.0) }
+  rest(edit starter, 60)
+  for moment in 0..160 {
+    starter.hand.aim_at(Point(if moment / 40 % 2 == 0 { -x } else { x }, -150.0))
+    referee.step(edit starter, 0.0)
+  }
+
+  expect referee.opened == 0
 }
 
 test "the quickest click is still a whole poke" {
