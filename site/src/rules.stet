@@ -1,6 +1,7 @@
 // What the rules say should happen to the pockets. These are only for claims, and are kept apart
 // from the code that they judge.
 import ./gas { Wall }
+import ./hand { Hand }
 import ./parcel { Parcel }
 import ./probe { Probe }
 import ./walls { skin_strength }
@@ -38,6 +39,9 @@ pub spec fn toughness(gluten: F64, jolt: F64) -> F64 { gluten * (1.0 - 0.55 * jo
 pub spec fn has_outgrown_skin(parcel: Parcel, pocket: Int, toughness: F64) -> Bool {
   parcel.is_exposed and parcel.hollow > skin_strength(pocket, toughness)
 }
+
+// The player is holding the hand down, or it's finishing a poke that they began.
+pub spec fn is_pushed(hand: Hand) -> Bool { hand.is_down or hand.push_left > 0.0 }
 
 // A tool opens a pocket at the surface that's within a skin's thickness of it. A spoon opens any,
 // and a finger only one that's too large for its gluten.

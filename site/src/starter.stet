@@ -85,6 +85,14 @@ pub fn Starter.step(edit self, hours: F64) {
       or @gas.pockets[pocket] == risen.gas.pockets[pocket]
   }
 
+  // A hand that isn't being pushed opens no pocket, wherever it goes, and never starts by itself.
+  claim if not rules.is_pushed(old @hand) {
+    not rules.is_pushed(@hand) and every pocket, parcel in old @paste.parcels {
+      rules.has_outgrown_skin(parcel, pocket, toughness)
+        or @gas.pockets[pocket] == rules.after_joins(risen.gas.pockets, found, pocket)
+    }
+  }
+
   // So the gas that the pockets lose has all escaped.
   claim @gas.made == risen.gas.made and @gas.dissolved == risen.gas.dissolved
 
