@@ -31,7 +31,7 @@ In each tick the yeast has its turn, then walls fail, then skins burst, and then
 
 In the yeast's turn, pockets take in dissolved gas and leak some back. It's proved that this turn joins and vents nothing, and that no pocket takes gas in after any has leaked, so it can't pass gas from one to another. The amounts are only tested.
 
-**A poke vents only the pockets that it opens to the air.** It's proved that a tick vents a pocket only if it's marked as being at the surface, and either has outgrown its skin or is opened by the tool. A tool opens only what's within a skin's thickness of it, and a finger spares a pocket that's small for its gluten. Those pockets are all emptied, though a hand that's high above the jar may pass one by. A skin's strength depends on the gluten and on a thump, and never on the hand. Marking the surface, sizing each pocket, measuring its distance from the tool, and the figures for a skin's strength are only tested. A poke also strains the walls near it, which may then fail by the rule above.
+**A poke vents only the pockets that it opens to the air.** It's proved that a tick vents a pocket only if it's marked as being at the surface, and either has outgrown its skin or is opened by the tool. A tool opens pockets only while it's being pushed, and only those within a skin's thickness of it. A finger spares one that's small for its gluten. The pockets that burst or are opened are all emptied. A skin's strength depends on the gluten and on a thump, and never on the hand. Marking the surface, sizing each pocket, measuring its distance from the tool, and the figures for a skin's strength are only tested. A poke also strains the walls near it, which may then fail by the rule above.
 
 **The list of mischief goes by the surface.** It's proved that a prod counts as a bounce only if it made a clear dent and at least two thirds of that came back, and as a cave-in only if a clear dent is left. Measuring the dent is only tested.
 

@@ -122,7 +122,7 @@ test "a hand that's only moved across a caved-in batch lets no gas out" {
     referee.step(edit starter, 0.0)
   }
 
-  expect referee.opened == 0
+  expect referee.opened == 0 and referee.spared > 0
 }
 
 test "the quickest click is still a whole poke" {

@@ -7,7 +7,8 @@ import ./point { Point }
 import ./starter { Event, Starter, fermented }
 
 // It counts what it has seen, so that a test can show that it had something to judge.
-pub data Referee { joined: Int = 0, burst: Int = 0, opened: Int = 0 }
+// `spared` counts the times that a pocket would have been opened, had the hand been pushed.
+pub data Referee { joined: Int = 0, burst: Int = 0, opened: Int = 0, spared: Int = 0 }
 
 pub fn Referee.step(edit self, edit starter: Starter, hours: F64) {
   risen = fermented(starter, hours)
@@ -85,18 +86,23 @@ fn Referee.vent(
 ) {
   is_exposed = geometry.exposed(risen.paste.parcels)
   gluten = risen.culture.gluten()
+  is_pushed = risen.hand.is_down or risen.hand.push_left > 0.0
   var poked = List<Event>()
   for pocket, parcel in risen.paste.parcels {
     if pockets[pocket] == 0 { continue }
     expect parcel.is_exposed == is_exposed[pocket]
     if not is_exposed[pocket] { continue }
-    is_near = after.hand.needs_the_lid_open() and geometry.gap_to_tool(after.hand, parcel) < 10.0
+    is_near = geometry.gap_to_tool(after.hand, parcel) < 10.0
     if geometry.skin_fails(parcel, pocket, toughness) {
       events.push(:vented(parcel.at, replace(edit pockets[pocket], 0)))
       @burst += 1
     } else if is_near and (after.hand.tool == :spoon or parcel.hollow > 20.0 * gluten * gluten) {
-      poked.push(:vented(parcel.at, replace(edit pockets[pocket], 0)))
-      @opened += 1
+      if is_pushed {
+        poked.push(:vented(parcel.at, replace(edit pockets[pocket], 0)))
+        @opened += 1
+      } else {
+        @spared += 1
+      }
     }
   }
 

@@ -65,16 +65,13 @@ pub fn Starter.step(edit self, hours: F64) {
   spec found = walls.find(old @paste, toughness)
 
   // After the yeast's turn, each pocket has just what the failed walls leave it, unless it bursts
-  // or the tool opens it. Then it's empty. Only a hand that's high above the jar may pass one by.
+  // or a poke opens it. Then it's empty.
   claim every pocket, parcel in old @paste.parcels {
-    joined = rules.after_joins(risen.gas.pockets, found, pocket)
-    is_hand_near = @hand.tip.y > -560.0
-    if rules.has_outgrown_skin(parcel, pocket, toughness) {
+    is_poked = rules.is_pushed(old @hand) and rules.is_opened(parcel, @hand.probe(), gluten)
+    if is_poked or rules.has_outgrown_skin(parcel, pocket, toughness) {
       @gas.pockets[pocket] == 0
-    } else if rules.is_opened(parcel, @hand.probe(), gluten) {
-      @gas.pockets[pocket] == 0 or (not is_hand_near and @gas.pockets[pocket] == joined)
     } else {
-      @gas.pockets[pocket] == joined
+      @gas.pockets[pocket] == rules.after_joins(risen.gas.pockets, found, pocket)
     }
   }
 
@@ -105,8 +102,9 @@ pub fn Starter.step(edit self, hours: F64) {
   if @jolt == 1.0 { @events.push(:thumped) }
   @join_pockets()
   @burst_skins()
+  is_poking = @hand.is_pushing()
   probe = @move_hand()
-  if probe is some(tool) { @poke(tool) }
+  if is_poking { @poke(@hand.probe()) }
   if @culture.gluten() < rotten and not @events.is_empty() { @hand.stumble() }
   @move_paste(hours, probe)
 }
@@ -173,8 +171,7 @@ pub fn Starter.toughness(self) -> F64 { @culture.gluten() * (1.0 - 0.55 * @jolt)
 
 // Returns the part of the hand that can meet the paste, or none if the hand is away.
 fn Starter.move_hand(edit self) -> Probe? {
-  claim if result is some(probe) { identical(probe, @hand.probe()) }
-  claim if @hand.tip.y > -560.0 { result is not none }
+  claim if not rules.is_pushed(old @hand) { not rules.is_pushed(@hand) and @hand.entry is none }
   claim rules.have_kept_shape(old @paste.parcels, @paste.parcels)
 
   was_clear = @hand.entry is none
