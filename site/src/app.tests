@@ -181,6 +181,15 @@ test "the page fits a small phone" {
     .all(box => box.x >= 0.0 and box.x + box.width <= 340.0)
 }
 
+test "the tools fit a phone that's on its side" {
+  set_time_limit(180s)
+  tab = open_kitchen()
+  tab.resize(667, 375)
+  stage = tab.bounding_box(css(".stage"))
+  expect tab.bounding_boxes(css(".tools button"))
+    .all(box => box.x >= 0.0 and box.x + box.width <= stage.width)
+}
+
 test "a prod on the first screen bounces back, and is ticked off" {
   set_time_limit(180s)
   tab = open_kitchen()
