@@ -190,6 +190,39 @@ test "the tools fit a phone that's on its side" {
     .all(box => box.x >= 0.0 and box.x + box.width <= stage.width)
 }
 
+// Whether these elements sit side by side inside another, with none overlapping the next.
+fn are_in_a_row(tab: BrowserTab, selector: Literal, within: Literal) -> Bool {
+  frame = tab.bounding_box(css(within))
+  var edge = frame.x
+  for box in tab.bounding_boxes(css(selector)) {
+    if box.x < edge - 0.5 { return false }
+    edge = box.x + box.width
+  }
+
+  edge <= frame.x + frame.width + 0.5
+}
+
+test "in a window of any shape, no control is cut off or covered" {
+  set_time_limit(300s)
+  tab = open_kitchen()
+
+  // The spoon has the longer hint.
+  tab.click("Stir")
+  var misfits = List<(Int, Int)>()
+  for height in [320, 600, 1000] {
+    for width in 320..=920 by 20 {
+      tab.resize(width, height)
+      fits = are_in_a_row(tab, ".tools button", ".stage")
+        and are_in_a_row(tab, ".hint, .sound", ".stage")
+        and not tab.overflows_horizontally(css(".panel"))
+        and not tab.overflows_horizontally(css("html"))
+      if not fits { misfits.push((width, height)) }
+    }
+  }
+
+  expect misfits == []
+}
+
 test "a prod on the first screen bounces back, and is ticked off" {
   set_time_limit(180s)
   tab = open_kitchen()
