@@ -10,9 +10,9 @@
 
 body { margin: 0; background: var(--paper) }
 
-main { display: grid; grid-template-columns: minmax(0, 1fr) 23rem; height: 100dvh }
+main { display: grid; grid-template-columns: minmax(20rem, 1fr) minmax(20rem, 23rem); height: 100dvh }
 
-.stage { position: relative; min-height: 0; background: #2a4a49 }
+.stage { position: relative; container-type: inline-size; min-height: 0; background: #2a4a49 }
 .stage canvas { position: absolute; width: 100%; height: 100%; touch-action: none; cursor: pointer }
 
 .tools {
@@ -96,11 +96,11 @@ h2 span { font: 400 0.9rem var(--font-sans); font-variant-numeric: tabular-nums 
 .done svg { color: var(--primary-text); scale: 1.15 }
 .done .deed { color: var(--muted-foreground); text-decoration: line-through #b5543a80 }
 
-@media (max-width: 760px) and (orientation: portrait) {
+@media (width < 40rem), ((max-width: 760px) and (orientation: portrait)) {
   main { display: block; height: auto }
-  .stage { height: min(68svh, 140vw) }
+  .stage { height: max(16rem, min(68svh, 140vw)) }
 }
 
-@media (max-width: 420px) {
+@container (max-width: 420px) {
   .tools svg { display: none }
 }
