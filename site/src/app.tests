@@ -125,6 +125,16 @@ test "a thump on the counter joins pockets, with the sound on or off" {
   expect number(tab, "Pockets") < before - 10 and is_all_counted(tab)
 }
 
+test "the front of the counter can be thumped, beside the buttons" {
+  set_time_limit(180s)
+  tab = open_kitchen()
+  skip(tab, 3)
+  before = number(tab, "Pockets")
+  click_at(tab, -240.0, 70.0)
+  wait(500ms)
+  expect number(tab, "Pockets") < before - 10
+}
+
 // The spoon's handle crosses this point only while the spoon is in the middle of the jar.
 fn shows_spoon(tab: BrowserTab) -> Bool { shows_paste(tab, 0.0, -430.0) }
 
