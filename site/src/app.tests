@@ -233,6 +233,26 @@ test "in a window of any shape, no control is cut off or covered" {
   expect misfits == []
 }
 
+test "the pointer reaches all of the picture that isn't next to a button" {
+  set_time_limit(300s)
+  tab = open_kitchen()
+  (width, height) = each((900, 700), (667, 375))
+  tab.resize(width, height)
+  canvas = tab.bounding_box(css("canvas"))
+  buttons = tab.bounding_boxes(css(".stage button"))
+  for row in 0..12 {
+    for column in 0..8 {
+      (x, y) = (canvas.width * (F64(column) + 0.2) / 8.0, canvas.height * (F64(row) + 0.5) / 12.0)
+      is_by_a_button = buttons.any(box => {
+        -16.0 < x - box.x < box.width + 16.0 and -16.0 < y - box.y < box.height + 16.0
+      })
+
+      // This step fails if anything else is in the way.
+      if not is_by_a_button { tab.point_at(css("canvas"), x, y) }
+    }
+  }
+}
+
 test "a prod on the first screen bounces back, and is ticked off" {
   set_time_limit(180s)
   tab = open_kitchen()
