@@ -20,8 +20,9 @@ main { display: grid; grid-template-columns: minmax(20rem, 1fr) minmax(20rem, 23
   inset: auto 0 0;
   display: flex;
   gap: 0.5rem;
-  justify-content: center;
   align-items: center;
+  width: max-content;
+  margin-inline: auto;
   padding: 0.6rem 0.4rem;
 }
 
