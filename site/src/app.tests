@@ -240,6 +240,7 @@ test "the pointer reaches all of the picture that isn't next to a button" {
   tab.resize(width, height)
   canvas = tab.bounding_box(css("canvas"))
   buttons = tab.bounding_boxes(css(".stage button"))
+  var reached = 0
   for row in 0..12 {
     for column in 0..8 {
       (x, y) = (canvas.width * (F64(column) + 0.2) / 8.0, canvas.height * (F64(row) + 0.5) / 12.0)
@@ -247,10 +248,15 @@ test "the pointer reaches all of the picture that isn't next to a button" {
         -16.0 < x - box.x < box.width + 16.0 and -16.0 < y - box.y < box.height + 16.0
       })
 
+      if is_by_a_button { continue }
+
       // This step fails if anything else is in the way.
-      if not is_by_a_button { tab.point_at(css("canvas"), x, y) }
+      tab.point_at(css("canvas"), x, y)
+      reached += 1
     }
   }
+
+  expect reached > 70
 }
 
 test "a prod on the first screen bounces back, and is ticked off" {
