@@ -18,6 +18,15 @@ claim never uses Gas.fizz except [Starter.ferment, Starter.feed]
 claim never uses Gas.join except [Starter.join_pockets]
 claim never uses Gas.vent except [Starter.burst_skins, Starter.poke, Starter.feed]
 
+// The parts of a tick run only in a tick, since the claims of `Starter.step` are what order them.
+claim never uses foam.seed except [Starter.ferment]
+claim never uses foam.swell except [Starter.ferment]
+claim never uses foam.leak except [Starter.ferment]
+claim never uses Starter.ferment except [Starter.step]
+claim never uses Starter.join_pockets except [Starter.step]
+claim never uses Starter.burst_skins except [Starter.step]
+claim never uses Starter.poke except [Starter.step]
+
 type Move = prod | stir | thump | feed
 
 const commands: List<shortcuts.Command<Move>> = [
