@@ -93,6 +93,9 @@ pub fn Starter.step(edit self, hours: F64) {
   // So the gas that the pockets lose has all escaped.
   claim @gas.made == risen.gas.made and @gas.dissolved == risen.gas.dissolved
 
+  // The yeast's turn is just what it would be with the hand away, so it can't do a poke's work.
+  claim identical(risen.gas, fermented(Starter { ..old self, hand: Hand {} }, hours).gas)
+
   // The hand can't weaken the whole jar for the next tick, by its gluten or by a jolt.
   claim identical(@culture, risen.culture)
   claim identical(@jolt, max(0.0, old @jolt - 2.5 * tick))
@@ -134,6 +137,9 @@ pub fn Starter.is_being_fed(self) -> Bool { @pour_left > 0.0 }
 pub fn Starter.feed(edit self, flour: Flour) {
   claim @gas.made == old @gas.made
   claim if old @is_being_fed() { identical(self, old self) } else { @culture.flour == flour }
+
+  // None of the gas that's thrown away is put back in the paste, so it has all escaped.
+  claim @gas.dissolved <= old @gas.dissolved
 
   // A pocket either stays in the jar just as it was, or is thrown away whole with its parcel.
   claim every pocket, parcel in @paste.parcels {
