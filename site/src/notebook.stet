@@ -41,6 +41,11 @@ pub fn Notebook.new() -> Notebook { Notebook {} }
 
 // Call this after every tick.
 pub fn Notebook.watch(edit self, starter: Starter) {
+  // A bounce or a cave-in is ticked off only for a dip that has earned it.
+  claim every deed in [Deed.bounce, Deed.cave_in] {
+    if @done.has(deed) and not (old @done).has(deed) { @dip is some(dip) and dip.deed() == deed }
+  }
+
   for event in starter.events {
     match event {
       :touched => @begin_dip(starter)
@@ -55,10 +60,10 @@ pub fn Notebook.watch(edit self, starter: Starter) {
   if max(starter.smears.left, starter.smears.right) > jar.floor - flat_depth { @done.add(:spill) }
 
   if @dip?.tool != starter.hand.tool or starter.is_being_fed() { @dip = none }
+  if @dip is some(dip) and dip.seconds_out > patience { @dip = none }
   if edit @dip is some(dip) {
     dip.follow(starter)
     if dip.deed() is some(deed) { @done.add(deed) }
-    if dip.seconds_out > patience { @dip = none }
   }
 }
 
