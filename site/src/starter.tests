@@ -1,4 +1,4 @@
-import ./batches { aged, leave, rest }
+import ./batches { aged, leave, leave_until, rest }
 import ./parcel { Parcel }
 import ./referee { Referee }
 import ./strands { Strand }
@@ -39,6 +39,21 @@ test "a lively batch lifts its lid and creeps down the glass" {
   expect starter.culture.age() == :lively and starter.paste.lid.angle > 0.05
   leave(edit starter, 5)
   expect starter.paste.spilled() > 15
+}
+
+test "every flour lifts its lid while it's lively, and creeps down the glass, at the slow speed" {
+  set_time_limit(300s)
+  var starter = aged(10), has_lifted = false
+  starter.feed(each(Flour.all))
+  while starter.is_being_fed() { starter.step(0.0) }
+  leave_until(edit starter, 0.9)
+  while starter.culture.age() != :sour {
+    starter.step(0.15 * tick)
+    if starter.culture.age() == :lively and starter.is_lifting_lid() { has_lifted = true }
+  }
+
+  expect has_lifted and starter.paste.spilled() > 15
+  expect max(starter.smears.left, starter.smears.right) > jar.rim + 100.0
 }
 
 test "in a cool kitchen it stays in the jar" {
