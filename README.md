@@ -10,11 +10,17 @@ Yeast fills a jar of flour paste with gas. Pockets swell, press on each other an
 
 It's written in Stet, whose pages are experimental. It has only been tried in Chromium.
 
+## Open questions
+
+- **Should every lively batch lift its lid?** Rye in a cool kitchen is called lively, but stops short of the rim, and is too flat to cave in once it's old. It could be retuned to rise further.
+- **Should the list of mischief ask what caused a deed?** It goes by what happened meanwhile. So walls that the spoon breaks just after a thump count for the thump, and gas that leaks away around a still spoon counts as stirred out. It could count only what each move did.
+- **May a hovering hand brush the paste?** On its way across a heap it can nudge some aside, though it opens no pocket. It could hover over the highest paste in the jar, but would then hang far above a hollow.
+
 ## How to play
 
 - **Prod:** press on the jar. Hold and drag to push further.
 - **Stir:** take the spoon, and drag it round the jar.
-- **Thump:** press the button, or the counter.
+- **Thump:** press the button, or the counter. Quick thumps each throw the paste less far, so drumming can't empty the jar.
 - **Feed:** swap most of the batch for fresh paste. Coarser flour works faster, and has weaker walls. Any flour springs back while it's young.
 - **Hours** sets how fast the yeast lives. Pausing stops only the yeast, so you can poke at leisure.
 - **Kitchen** sets the warmth. A cool jar is slower, and keeps more of its gas dissolved.
@@ -23,13 +29,13 @@ The keys are P, S, T and F. With the focus on the jar, the arrows move your hand
 
 ## The rules, and what's proved
 
-In each tick the yeast has its turn, then walls fail, then skins burst, and then the hand pokes. The proofs cover the whole tick that the page runs, whether or not hours pass, but say nothing of one that panics. The compiler checks that the page has no other way to move gas than a tick or a feed.
+In each tick the yeast has its turn, then walls fail, then skins burst, and then the hand pokes. The proofs cover the whole tick that the page runs, whether or not hours pass, but say nothing of one that panics. The compiler checks that the page uses the ways to move gas only in a tick or a feed. It wouldn't stop a new function in gas.stet from writing the count directly, if that still added up, or the page from swapping the whole jar for another.
 
-**All gas made is counted in whole units, as dissolved, trapped or escaped.** It's proved that the three always add up to what was made, that no count goes below zero, and that nothing that's done to a jar brings escaped gas back. A thump moves no gas by itself, and a feed either keeps a pocket as it was or throws it away whole. The count runs on across feeds, and the gas that's thrown away counts as escaped. How much a feed throws away is only tested, and so is that the page keeps one jar and shows its count.
+**All gas made is counted in whole units, as dissolved, trapped or escaped.** It's proved that the three always add up to what was made, that no count goes below zero, and that no tick, feed or thump brings escaped gas back. A thump moves no gas by itself, and a feed either keeps a pocket as it was or throws it away whole. The count runs on across feeds, and a feed dissolves no gas, so what it throws away counts as escaped. How much a feed throws away is only tested, and so is that the page keeps one jar and shows its count.
 
 **Pockets join only when the wall between them fails.** It's proved that a tick takes each wall in turn, and joins its pockets exactly when it's stretched past its strength and still has gas on both sides. The larger pocket gets all the gas of both, and no other changes. It's also proved that the walls are just those between pockets that touch and are tied by a strand. Tying the strands, measuring the gaps, and working out each stretch and strength are only tested. Pockets that have just met may wait a tick for their strand.
 
-In the yeast's turn, pockets take in dissolved gas and leak some back. It's proved that this turn joins and vents nothing, and that no pocket takes gas in after any has leaked, so it can't pass gas from one to another. The amounts are only tested.
+In the yeast's turn, pockets take in dissolved gas and leak some back. It's proved that this turn joins and vents nothing, and that no pocket takes gas in after any has leaked, so it can't pass gas from one to another within a tick. It's also the same wherever the hand is. The amounts are only tested, and so is that they ignore the strain that a hand has left in the paste.
 
 **A poke vents only the pockets that it opens to the air.** It's proved that a tick vents a pocket only if it's marked as being at the surface, and either has outgrown its skin or is opened by the tool. A tool opens pockets only while it's being pushed, and only those within a skin's thickness of it. A finger spares one that's small for its gluten. The pockets that burst or are opened are all emptied. A skin's strength depends on the gluten and on a thump, and never on the hand. Marking the surface, sizing each pocket, measuring its distance from the tool, and the figures for a skin's strength are only tested. A poke also strains the walls near it, which may then fail by the rule above.
 
@@ -39,9 +45,9 @@ In the yeast's turn, pockets take in dissolved gas and leak some back. It's prov
 
 - The geometry and the amounts that feed the rules. A referee works out the walls, the air and the tool's reach with its own code, and expects the exact gas in every pocket after each tick, given the yeast's turn. It checks that turn to within a few units. It watches prodding, stirring, thumping, random play and jars that are left alone. It has its own copy of the figures, so a retuned wall, skin, tool or leak has to be changed there too.
 - That a young batch springs back, and an old one caves in, with each of the three flours. Five seconds after a click, a young batch usually keeps about an eighth of its dent, and seldom over a quarter. A finger that's held down can leave about a third.
-- Rising, lifting the lid and spilling, with white flour. All of the motion is tried on a few fixed seeds, and the size of a cave-in varies from jar to jar.
+- Lifting the lid and spilling, with each flour in a mild kitchen, and that no quickly repeated move empties the jar. All of the motion is tried on a few fixed seeds, and the size of a cave-in varies from jar to jar.
 - The yeast, the page's words and figures, the rest of the list of mischief, and the shapes of the pockets.
-- The pointer, touch and the keyboard, including gestures that are interrupted.
+- The pointer, touch and the keyboard, including gestures that are interrupted, and that the controls fit windows from 320 pixels wide.
 
 Tests read only a few pixels of the picture. They run the sounds, but nobody has listened to them. The physics is tuned to be fun, and isn't a guide to baking.
 
