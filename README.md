@@ -10,12 +10,6 @@ Yeast fills a jar of flour paste with gas. Pockets swell, press on each other an
 
 It's written in Stet, whose pages are experimental. It has only been tried in Chromium.
 
-## Open questions
-
-- **Should every lively batch lift its lid?** Rye in a cool kitchen is called lively, but stops short of the rim, and is too flat to cave in once it's old. It could be retuned to rise further.
-- **Should the list of mischief ask what caused a deed?** It goes by what happened meanwhile. So walls that the spoon breaks just after a thump count for the thump, and gas that leaks away around a still spoon counts as stirred out. It could count only what each move did.
-- **May a hovering hand brush the paste?** On its way across a heap it can nudge some aside, though it opens no pocket. It could hover over the highest paste in the jar, but would then hang far above a hollow.
-
 ## How to play
 
 - **Prod:** press on the jar. Hold and drag to push further.
@@ -33,13 +27,15 @@ In each tick the yeast has its turn, then walls fail, then skins burst, and then
 
 **All gas made is counted in whole units, as dissolved, trapped or escaped.** It's proved that the three always add up to what was made, that no count goes below zero, and that no tick, feed or thump brings escaped gas back. A thump moves no gas by itself, and a feed either keeps a pocket as it was or throws it away whole. The count runs on across feeds, and a feed dissolves no gas, so what it throws away counts as escaped. How much a feed throws away is only tested, and so is that the page keeps one jar and shows its count.
 
-**Pockets join only when the wall between them fails.** It's proved that a tick takes each wall in turn, and joins its pockets exactly when it's stretched past its strength and still has gas on both sides. The larger pocket gets all the gas of both, and no other changes. It's also proved that the walls are just those between pockets that touch and are tied by a strand. Tying the strands, measuring the gaps, and working out each stretch and strength are only tested. Pockets that have just met may wait a tick for their strand.
+**Pockets join only when the wall between them fails.** It's proved that a tick takes each wall in turn, and joins its pockets exactly when it's stretched past its strength and still has gas on both sides. The larger pocket gets all the gas of both, and no other changes. It's also proved that the walls are just those between pockets that touch and are tied by a strand. Tying the strands, measuring the gaps, and working out each stretch and strength are only tested. Pockets that have just met may wait a tick for their strand, and so for their wall.
 
 In the yeast's turn, pockets take in dissolved gas and leak some back. It's proved that this turn joins and vents nothing, and that no pocket takes gas in after any has leaked, so it can't pass gas from one to another within a tick. It's also the same wherever the hand is. The amounts are only tested, and so is that they ignore the strain that a hand has left in the paste.
 
-**A poke vents only the pockets that it opens to the air.** It's proved that a tick vents a pocket only if it's marked as being at the surface, and either has outgrown its skin or is opened by the tool. A tool opens pockets only while it's being pushed, and only those within a skin's thickness of it. A finger spares one that's small for its gluten. The pockets that burst or are opened are all emptied. A skin's strength depends on the gluten and on a thump, and never on the hand. Marking the surface, sizing each pocket, measuring its distance from the tool, and the figures for a skin's strength are only tested. A poke also strains the walls near it, which may then fail by the rule above.
+**A poke vents only the pockets that it opens to the air.** It's proved that a tick vents a pocket only if it's marked as being at the surface, and either has outgrown its skin or is opened by the tool. A tool opens pockets only while it's being pushed, and only those within a skin's thickness of it. A hovering hand may brush the paste, so long as it opens no pocket. A finger spares a pocket that's small for its gluten. The pockets that burst or are opened are all emptied. A skin's strength depends on the gluten and on a thump, and never on the hand. Marking the surface, sizing each pocket, measuring its distance from the tool, and the figures for a skin's strength are only tested. A poke also strains the walls near it, which may then fail by the rule above.
 
 **The list of mischief goes by the surface.** It's proved that a prod counts as a bounce only if it made a clear dent and at least two thirds of that came back, and as a cave-in only if a clear dent is left. Measuring the dent is only tested.
+
+**A cool kitchen may keep a batch in its jar,** even one that's called lively.
 
 ## What's only tested
 
