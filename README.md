@@ -35,7 +35,7 @@ In the yeast's turn, pockets take in dissolved gas and leak some back. It's prov
 
 **The list of mischief goes by the surface.** It's proved that a prod counts as a bounce only if it made a clear dent and at least two thirds of that came back, and as a cave-in only if a clear dent is left. Measuring the dent is only tested.
 
-**A cool kitchen may keep a batch in its jar,** even one that's called lively.
+**A cool kitchen may keep a batch in its jar,** even one that's called lively. So while the kitchen is Cool and the title is "Lively", the advice says that it's sluggish, and to try a warmer kitchen. That's only tested.
 
 ## What's only tested
 

@@ -285,3 +285,16 @@ test "each letter does what the keyboard's list says" {
   tab.press("f")
   expect tab.is_visible("Being fed")
 }
+
+test "cool rye is lively but sluggish, until the kitchen is warmed" {
+  set_time_limit(180s)
+  tab = open_kitchen()
+  for label in ["Cool", "Rye", "Feed"] { tab.click(label) }
+  wait(3.4s)
+  skip(tab, 9)
+  expect tab.texts(css(".condition :is(h2, p)"))
+    == ["Lively", "It’s sluggish in the cool, and may not reach its lid. Try a warmer kitchen."]
+  tab.click("Mild")
+  expect tab.texts(css(".condition :is(h2, p)"))
+    == ["Lively", "Its walls are stretching thin. Could you leave it alone?"]
+}

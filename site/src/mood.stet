@@ -6,6 +6,7 @@ pub table Mood | title: Str          | advice: Str {
   waking       | "Waking up"         | "The first gas dissolves. Speed up the hours to see pockets."
   springy      | "Young and springy" | "Go on, prod it. It’ll bounce back."
   lively       | "Lively"            | "Its walls are stretching thin. Could you leave it alone?"
+  sluggish     | "Lively"            | "It’s sluggish in the cool, and may not reach its lid. Try a warmer kitchen."
   lifting      | "Lifting its lid"   | "It has run out of jar. Stir it down, or stand back."
   ripe         | "Ripe"              | "A baker would use it now. You could thump it instead."
   fragile      | "Old and fragile"   | "Acid has eaten its walls. One good prod should do it."
@@ -18,7 +19,7 @@ pub fn of(starter: Starter) -> Mood {
     :sour => if starter.rise() > 1.3 { :fragile } else { :spent }
     _ if starter.is_lifting_lid() => :lifting
     :young => if starter.gas.trapped() == 0 { :waking } else { :springy }
-    :lively => :lively
+    :lively => if starter.warmth == :cool { :sluggish } else { :lively }
     :ripe => :ripe
   }
 }
