@@ -1,3 +1,4 @@
+import math { tau }
 import test_tabs { BrowserTab, css, open_blank_tab, wait }
 
 with test_tabs
@@ -297,4 +298,47 @@ test "cool rye is lively but sluggish, until the kitchen is warmed" {
   tab.click("Mild")
   expect tab.texts(css(".condition :is(h2, p)"))
     == ["Lively", "Its walls are stretching thin. Could you leave it alone?"]
+}
+
+const stir_deed = "Stir half the gas out in one go"
+
+fn is_ticked_off(tab: BrowserTab, deed: Str) -> Bool { tab.texts(css(".done .deed")).has(deed) }
+
+// Presses, and drags round the jar in wide circles, each of which takes a second and a quarter.
+fn stir(tab: BrowserTab, seconds: Int) {
+  for frame in 0..seconds * 20 {
+    angle = F64(frame) * tau / 25.0
+    point_at(tab, 100.0 * angle.cos(), 100.0 * angle.sin() - 170.0)
+    if frame == 0 { tab.pointer_down() }
+    wait(50ms)
+  }
+}
+
+fn let_go(tab: BrowserTab) {
+  tab.pointer_up()
+  wait(200ms)
+}
+
+test "a spoon that's held still while the hours race isn't a stir" {
+  set_time_limit(300s)
+  tab = open_kitchen()
+  tab.click("Stir")
+  tab.click("Race")
+  point_at(tab, 0.0, -170.0)
+  tab.pointer_down()
+  wait(22s)
+  let_go(tab)
+  expect not is_ticked_off(tab, stir_deed)
+}
+
+test "a hard stir is ticked off on letting go, even if the yeast makes up the gas" {
+  set_time_limit(300s)
+  tab = open_kitchen()
+  skip(tab, 3)
+  tab.click("Stir")
+  tab.click(each("Pause", "Fast"))
+  stir(tab, 8)
+  expect not is_ticked_off(tab, stir_deed)
+  let_go(tab)
+  expect is_ticked_off(tab, stir_deed)
 }

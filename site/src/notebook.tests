@@ -1,5 +1,6 @@
 import ./batches { aged, fed, leave_until, rest }
 import ./culture { Flour }
+import ./kitchen { Speed }
 import ./point { Point }
 
 fn Notebook.follow(edit self, edit starter: Starter, ticks: Int, hours: F64 = 0.0) {
@@ -116,4 +117,41 @@ test "stirring counts, unless it was a feed that took the gas away" {
   starter.hand.release()
   notebook.follow(edit starter, 60)
   expect notebook.done.has(:knock_back) != is_fed
+}
+
+// Where the spoon is in a hard stir, which goes round in about a second and a quarter.
+fn circling(moment: Int) -> Point {
+  Point(0.0, -170.0) + Point.toward(F64(moment) / 12.0) * 100.0
+}
+
+// Stirs hard for eight seconds and lets go. It returns the units that puffed out.
+fn Notebook.stir(edit self, edit starter: Starter, speed: Speed) -> Int {
+  var puffed = 0
+  starter.hand.tool = :spoon
+  starter.hand.press()
+  for moment in 0..480 {
+    starter.hand.aim_at(circling(moment))
+    @follow(edit starter, 1, hours: speed.hours_a_second * tick)
+    puffed += starter.events.sum(event => if event is :vented(_, units) { units } else { 0 })
+  }
+
+  starter.hand.release()
+  @follow(edit starter, 1)
+  puffed
+}
+
+test "a hard stir counts at every speed, however much gas the yeast makes meanwhile" {
+  set_time_limit(120s)
+  var starter = aged(6), notebook = Notebook()
+  trapped = starter.gas.trapped()
+  expect notebook.stir(edit starter, each(Speed.all)) > trapped / 2
+  expect notebook.done.has(:knock_back)
+}
+
+test "a hard stir gets too little out of a four-hour batch" {
+  set_time_limit(120s)
+  var starter = aged(4, seed: each(1, 2)), notebook = Notebook()
+  expect F64(starter.gas.trapped()).is_near(6000.0, 50.0)
+  expect 1450 < notebook.stir(edit starter, :paused) < 2550
+  expect not notebook.done.has(:knock_back)
 }
