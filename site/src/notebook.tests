@@ -1,7 +1,9 @@
+import random { Rng }
 import ./batches { aged, fed, leave_until, rest }
 import ./culture { Flour }
 import ./kitchen { Speed }
 import ./point { Point }
+import ./scorer { Scorer }
 
 fn Notebook.follow(edit self, edit starter: Starter, ticks: Int, hours: F64 = 0.0) {
   for _ in 0..ticks {
@@ -154,4 +156,60 @@ test "a hard stir gets too little out of a four-hour batch" {
   expect F64(starter.gas.trapped()).is_near(6000.0, 50.0)
   expect 1450 < notebook.stir(edit starter, :paused) < 2550
   expect not notebook.done.has(:knock_back)
+}
+
+// The last three aim the hand again and again, without moving it.
+type Steering = circles | nudges | nothing | same_place | past_the_glass | over_the_paste
+
+fn steer(edit starter: Starter, how: Steering, moment: Int) {
+  wobble = F64(moment % 7)
+  match how {
+    :circles => starter.hand.aim_at(circling(moment))
+    :nudges => if moment % 40 == 0 { starter.hand.aim_at(circling(moment)) }
+    :nothing => {}
+    :same_place => starter.hand.aim_at(starter.hand.aim)
+    :past_the_glass => starter.hand.aim_at(Point(200.0 + wobble, -100.0))
+    :over_the_paste => starter.hand.aim_at(Point(0.0, -450.0 + wobble))
+  }
+}
+
+fn meddle(edit starter: Starter, edit dice: Rng) {
+  match dice.below(2400) {
+    0..=79 => starter.hand.press()
+    80..=95 => starter.hand.release()
+    96..=125 => starter.hand.tool = :spoon
+    126..=129 => starter.hand.tool = :finger
+    130..=169 => starter.thump()
+    170 => starter.feed(:white)
+    else => {}
+  }
+}
+
+test "in any play, at any speed, deeds are ticked off just when the scorer says" {
+  set_time_limit(600s)
+  hours = each(Speed.all).hours_a_second * tick
+  var stirs = 0
+  for seed in 1..=8 {
+    var starter = aged(3 + seed, seed: seed), dice = random.new(seed), how = Steering.circles
+    var notebook = Notebook(), scorer = Scorer {}
+    starter.hand.tool = :spoon
+    for moment in 0..600 {
+      if moment % 50 == 0 {
+        how = if dice.chance(0.4) { :circles } else { Steering.all[dice.below(6)] }
+      }
+
+      meddle(edit starter, edit dice)
+      steer(edit starter, how, moment)
+      scorer.step(edit starter, hours)
+
+      // Each try has to earn its deed afresh.
+      if starter.events.has(:touched) { _ = notebook.done.swap_remove(:knock_back) }
+      notebook.watch(starter)
+      expect (seed, moment, notebook.done.has(:knock_back))
+        == (seed, moment, scorer.has_earned_stir)
+      if scorer.has_earned_stir { stirs += 1 }
+    }
+  }
+
+  expect stirs > 1
 }

@@ -1,0 +1,49 @@
+// Keeps the score for a stir from README.md's words, with its own figures. It goes by the count of
+// gas and by where the hand was aimed, and not by the events that the notebook reads.
+import ./hand { Hand }
+import ./point { Point }
+import ./starter { Starter, fermented }
+
+// `trapped` is none unless a stir is under way. `moved_at` is the tick after the latest move.
+pub data Scorer {
+  now: Int = 0,
+  aim: Point = Hand {}.aim,
+  moved_at: Int? = none,
+  trapped: Int? = none,
+  stirred_out: Int = 0,
+  has_earned_stir: Bool = false,
+}
+
+pub fn Scorer.step(edit self, edit starter: Starter, hours: F64) {
+  risen = fermented(starter, hours)
+  starter.step(hours)
+  @now += 1
+  if sent_to(risen.hand, risen.hand.aim) != sent_to(risen.hand, @aim) { @moved_at = @now }
+  @aim = risen.hand.aim
+  @score_stir(risen, starter)
+}
+
+// A tool that's in the paste goes only so shallow and so deep, wherever it's aimed.
+fn sent_to(hand: Hand, aim: Point) -> Point {
+  entry = hand.entry else return aim
+  deepest = if hand.tool == :spoon { 380.0 } else { 100.0 }
+  Point(aim.x, min(max(aim.y, entry + 60.0), min(entry + deepest, -64.0)))
+}
+
+// `risen` has had the yeast's turn, so whatever its pockets then lose has burst or been opened.
+fn Scorer.score_stir(edit self, risen: Starter, after: Starter) {
+  if risen.hand.entry is none and after.hand.entry is not none {
+    @trapped = risen.gas.trapped()
+    @stirred_out = 0
+    @has_earned_stir = false
+  }
+
+  if after.hand.tool != :spoon or after.pour_left > 0.0 { @trapped = none }
+  trapped = @trapped else return
+  if after.hand.entry is none {
+    @has_earned_stir = trapped >= 2000 and F64(@stirred_out) >= F64(trapped) / 2.0
+    @trapped = none
+  } else if @moved_at is some(then) and @now - then < 30 {
+    @stirred_out += risen.gas.trapped() - after.gas.trapped()
+  }
+}
