@@ -33,7 +33,9 @@ In the yeast's turn, pockets take in dissolved gas and leak some back. It's prov
 
 **A poke vents only the pockets that it opens to the air.** It's proved that a tick vents a pocket only if it's marked as being at the surface, and either has outgrown its skin or is opened by the tool. A tool opens pockets only while it's being pushed, and only those within a skin's thickness of it. A hovering hand may brush the paste, so long as it opens no pocket. A finger spares a pocket that's small for its gluten. The pockets that burst or are opened are all emptied. A skin's strength depends on the gluten and on a thump, and never on the hand. Marking the surface, sizing each pocket, measuring its distance from the tool, and the figures for a skin's strength are only tested. A poke also strains the walls near it, which may then fail by the rule above.
 
-**The list of mischief goes by the surface.** It's proved that a prod counts as a bounce only if it made a clear dent and at least two thirds of that came back, and as a cave-in only if a clear dent is left. Measuring the dent is only tested.
+**A prod is scored by the surface.** It's proved that a prod counts as a bounce only if it made a clear dent and at least two thirds of that came back, and as a cave-in only if a clear dent is left. Measuring the dent is only tested.
+
+**A stir is scored by the gas that's stirred out.** That's the gas of pockets that burst or are opened while the spoon is pushed into the paste, and the player has moved it within the last half second. Gas that seeps away never counts. It's proved that each dip's count starts from nothing and gains just what those ticks report as vented, that a feed or a change of tool cancels the dip, and that a spoon's own sinking isn't a move. It's also proved that the stir is ticked off only after letting go, with a count of at least half of what the dip began with, which must be 2,000 units or more. What a tick reports, what a dip begins with, that an earned stir does get ticked off, and which gestures are moves are only tested. Holding Space isn't a move, and nor is dragging where a spoon in the paste can't follow, as past the glass.
 
 **A cool kitchen may keep a batch in its jar,** even one that's called lively. So while the kitchen is Cool and the title is "Lively", the advice says that it's sluggish, and to try a warmer kitchen. That's only tested.
 
@@ -54,7 +56,7 @@ The paste is 850 soft, sticky discs, tied by strands of gluten. Any of them can 
 | Part | Files |
 |-|-|
 | The rules | gas, walls, probe, and starter, which ties everything together |
-| What judges them | rules, for the claims, and referee.tests and geometry.tests |
+| What judges them | rules, for the claims, and referee.tests, geometry.tests and scorer.tests |
 | The yeast | culture, foam |
 | The physics | parcel, strands, paste, lid, hand, jar, air |
 | What's shown | outline, crumb, smears, puffs, mood, notebook, camera |

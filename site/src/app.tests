@@ -306,11 +306,11 @@ fn is_ticked_off(tab: BrowserTab, deed: Str) -> Bool { tab.texts(css(".done .dee
 
 // Presses, and drags round the jar in wide circles, each of which takes a second and a quarter.
 fn stir(tab: BrowserTab, seconds: Int) {
-  for frame in 0..seconds * 20 {
-    angle = F64(frame) * tau / 25.0
+  for tenth in 0..seconds * 10 {
+    angle = F64(tenth) * tau / 12.5
     point_at(tab, 100.0 * angle.cos(), 100.0 * angle.sin() - 170.0)
-    if frame == 0 { tab.pointer_down() }
-    wait(50ms)
+    if tenth == 0 { tab.pointer_down() }
+    wait(100ms)
   }
 }
 
@@ -341,4 +341,33 @@ test "a hard stir is ticked off on letting go, even if the yeast makes up the ga
   expect not is_ticked_off(tab, stir_deed)
   let_go(tab)
   expect is_ticked_off(tab, stir_deed)
+}
+
+test "arrow keys and a touch can stir, but holding Space or a finger still can't" {
+  set_time_limit(300s)
+  (has_touch, is_moved) = (each(false, true), each(false, true))
+  tab = open_kitchen(has_touch: has_touch)
+  tab.click("Warm")
+  skip(tab, 6)
+  tab.click("Stir")
+  tab.click("Race")
+  trapped = number(tab, "Trapped")
+  tab.focus(css("canvas"))
+  if has_touch { tab.finger_down(css("canvas"), middle(tab), 450.0) } else { tab.key_down("space") }
+  for turn in 0..10 {
+    (key, x) = if turn % 2 == 0 { ("left", -90.0) } else { ("right", 90.0) }
+    match (has_touch, is_moved) {
+      (false, false) => tab.key_repeat("space")
+      (false, true) => for _ in 0..4 { tab.press(key) }
+      (true, false) => tab.finger_move(css("canvas"), middle(tab), 450.0)
+      (true, true) => tab.finger_move(css("canvas"), middle(tab) + x, 450.0)
+    }
+
+    wait(400ms)
+  }
+
+  if has_touch { tab.finger_up() } else { tab.key_up("space") }
+  wait(200ms)
+  expect number(tab, "Trapped") < trapped / 2
+  expect is_ticked_off(tab, stir_deed) == is_moved
 }

@@ -13,8 +13,12 @@ const lowest: F64 = jar.floor - 50.0
 // The hand goes away after this many seconds with nothing to do.
 const patience = 1.8
 
+// The hand counts as moving for this many ticks after the player moves it, which is half a second.
+const ticks_in_a_move = 30
+
 // `tip` is where the hand is, and `aim` is where the player wants it. `entry` is the y at which it
 // went into the paste. `push_left` is in seconds, and makes even the quickest click a whole poke.
+// `ticks_since_moved` is none until the player first moves it.
 pub data Hand {
   tool: Tool = :finger,
   tip: Point = Point(0.0, away),
@@ -24,11 +28,24 @@ pub data Hand {
   is_down: Bool = false,
   push_left: F64 = 0.0,
   seconds_idle: F64 = patience,
+  ticks_since_moved: Int? = none,
 }
 
 pub fn Hand.aim_at(edit self, point: Point) {
+  before = @reachable_aim()
   @aim = Point(point.x.clamp(-108.0, 108.0), point.y.clamp(jar.rim - 100.0, jar.floor))
   @seconds_idle = 0.0
+
+  // A held Space aims the hand without moving it, and so does a drag beyond its reach.
+  if @reachable_aim() != before { @ticks_since_moved = 0 }
+}
+
+fn Hand.reachable_aim(self) -> Point {
+  if @entry is some(top) { @goal_below(top) } else { @aim }
+}
+
+pub fn Hand.was_just_moved(self) -> Bool {
+  @ticks_since_moved is some(ticks) and ticks <= ticks_in_a_move
 }
 
 pub fn Hand.press(edit self) {
@@ -67,6 +84,7 @@ pub fn Hand.move(edit self, air: Air, lid_angle: F64, seconds: F64) {
   }
 
   @seconds_idle = if @is_pushing() { 0.0 } else { @seconds_idle + seconds }
+  @ticks_since_moved = @ticks_since_moved.map(ticks => ticks + 1)
   goal = if @is_wanted() and lid_angle > 0.9 { @goal(air) } else { Point(@aim.x, away) }
   is_in_paste = @entry is not none or (not @is_pushing() and @tip.y > @brink(air) - 30.0)
   top_speed = if is_in_paste { 300.0 } else { 1700.0 }
@@ -81,7 +99,10 @@ fn Hand.brink(self, air: Air) -> F64 {
 
 fn Hand.goal(self, air: Air) -> Point {
   if not @is_pushing() { return Point(@aim.x, @brink(air) - 50.0) }
-  top = @entry else air.surface_at(@tip.x)
+  @goal_below(@entry else air.surface_at(@tip.x))
+}
+
+fn Hand.goal_below(self, top: F64) -> Point {
   Point(@aim.x, min(@aim.y.clamp(top + 60.0, top + @tool.deepest), lowest))
 }
 

@@ -23,13 +23,15 @@ const patience = 5.0
 
 // One push into the paste. `trapped` and `surface` are from when the hand went in, and `age` and
 // `kept`, the share of that gas that was left, are from when it let go. `dent` is how far the paste
-// is below `surface` now, at its lowest.
+// is below `surface` now, at its lowest. `stirred_out` is the gas that has been vented while the
+// player was moving the hand.
 data Dip {
   tool: Tool,
   trapped: Int,
   surface: List<F64>,
   age: Age = :young,
   kept: F64 = 1.0,
+  stirred_out: Int = 0,
   dent: F64 = 0.0,
   deepest: F64 = 0.0,
   seconds_out: F64 = 0.0,
@@ -41,14 +43,30 @@ pub fn Notebook.new() -> Notebook { Notebook {} }
 
 // Call this after every tick.
 pub fn Notebook.watch(edit self, starter: Starter) {
-  // A bounce or a cave-in is ticked off only for a dip that has earned it.
-  claim every deed in [Deed.bounce, Deed.cave_in] {
+  // A bounce, a cave-in or a stir is ticked off only for a dip that has earned it.
+  claim every deed in [Deed.bounce, Deed.cave_in, Deed.knock_back] {
     if @done.has(deed) and not (old @done).has(deed) { @dip is some(dip) and dip.deed() == deed }
   }
 
+  // A feed or a change of tool cancels a dip.
+  claim if @dip is some(dip) { dip.tool == starter.hand.tool and not starter.is_being_fed() }
+
+  // A spoon's dip starts from nothing, and gains just what's vented while it's in and being moved.
+  claim if @dip is some(dip) and dip.tool == :spoon {
+    is_moved = starter.hand.ticks_since_moved is some(ticks) and ticks <= 30
+    gained = if is_moved and starter.hand.entry is not none { starter.vented() } else { 0 }
+    if starter.events.has(:touched) {
+      dip.stirred_out == gained
+    } else {
+      old @dip is some(was)
+        and dip.stirred_out == was.stirred_out + gained
+        and dip.trapped == was.trapped
+    }
+  }
+
+  if starter.events.has(:touched) { @begin_dip(starter) }
   for event in starter.events {
     match event {
-      :touched => @begin_dip(starter)
       :thumped => @walls_broken = 0
       :joined(_) if starter.jolt > 0.0 => @walls_broken += 1
       else => {}
@@ -69,12 +87,18 @@ pub fn Notebook.watch(edit self, starter: Starter) {
 
 // A finger that goes back in before the paste has settled is still making the same dent.
 fn Notebook.begin_dip(edit self, starter: Starter) {
-  if edit @dip is some(dip) and dip.tool == :finger and dip.seconds_out < settling_time {
+  tool = starter.hand.tool
+  if edit @dip is some(dip)
+      and tool == :finger
+      and dip.tool == tool
+      and dip.seconds_out < settling_time {
     dip.seconds_out = 0.0
     return
   }
 
-  @dip = Dip { tool: starter.hand.tool, trapped: starter.gas.trapped(), surface: starter.surface() }
+  // A stir counts what this tick has vented, so that's part of what there was to stir out.
+  trapped = starter.gas.trapped() + (if tool == :spoon { starter.vented() } else { 0 })
+  @dip = Dip { tool, trapped, surface: starter.surface() }
 }
 
 fn Dip.follow(edit self, starter: Starter) {
@@ -86,7 +110,11 @@ fn Dip.follow(edit self, starter: Starter) {
     @kept = F64(starter.gas.trapped() + 1) / F64(@trapped + 1)
   }
 
-  if starter.hand.entry is none { @seconds_out += tick }
+  if starter.hand.entry is none {
+    @seconds_out += tick
+  } else if starter.hand.was_just_moved() {
+    @stirred_out += starter.vented()
+  }
 }
 
 fn Dip.deed(self) -> Deed? {
@@ -95,6 +123,10 @@ fn Dip.deed(self) -> Deed? {
   claim if result == Deed.bounce { @deepest >= 30.0 and @dent <= @deepest / 3.0 }
   claim if result == Deed.cave_in { @dent >= 30.0 }
 
+  // A stir is earned on letting go, by getting out at least half of 2,000 units or more.
+  claim (result == Deed.knock_back)
+    == (@tool == :spoon and @seconds_out > 0.0 and 2000 <= @trapped <= 2 * @stirred_out)
+
   was_risen = @trapped >= 2000
   has_settled = @seconds_out >= settling_time
   is_back = has_settled and @deepest >= least_dent and @dent <= @deepest / 3.0
@@ -102,7 +134,7 @@ fn Dip.deed(self) -> Deed? {
   match (@tool, @age) {
     (:finger, :young) if is_back and @kept > 0.85 => :bounce
     (:finger, :sour) if is_down and was_risen and @kept < 0.85 => :cave_in
-    (:spoon, _) if @seconds_out > 0.0 and was_risen and @kept <= 0.5 => :knock_back
+    (:spoon, _) if @seconds_out > 0.0 and was_risen and 2 * @stirred_out >= @trapped => :knock_back
     else => none
   }
 }

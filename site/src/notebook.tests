@@ -111,7 +111,7 @@ test "stirring counts, unless it was a feed that took the gas away" {
   starter.hand.tool = :spoon
   starter.hand.press()
   for moment in 0..480 {
-    starter.hand.aim_at(Point(0.0, -170.0) + Point.toward(F64(moment) / 12.0) * 100.0)
+    starter.hand.aim_at(circling(moment))
     notebook.follow(edit starter, 1)
     if is_fed and moment == 60 { starter.feed(:white) }
   }
@@ -134,7 +134,7 @@ fn Notebook.stir(edit self, edit starter: Starter, speed: Speed) -> Int {
   for moment in 0..480 {
     starter.hand.aim_at(circling(moment))
     @follow(edit starter, 1, hours: speed.hours_a_second * tick)
-    puffed += starter.events.sum(event => if event is :vented(_, units) { units } else { 0 })
+    puffed += starter.vented()
   }
 
   starter.hand.release()
@@ -156,6 +156,15 @@ test "a hard stir gets too little out of a four-hour batch" {
   expect F64(starter.gas.trapped()).is_near(6000.0, 50.0)
   expect 1450 < notebook.stir(edit starter, :paused) < 2550
   expect not notebook.done.has(:knock_back)
+}
+
+test "a stir takes half of at least 2,000 units, and waits for the spoon to be let go" {
+  stir = Dip { tool: :spoon, trapped: 2000, surface: [], stirred_out: 1000, seconds_out: tick }
+  expect stir.deed() == Deed.knock_back
+  expect Dip { ..stir, trapped: 1999 }.deed() is none
+  expect Dip { ..stir, trapped: 2001, kept: 0.0 }.deed() is none
+  expect Dip { ..stir, seconds_out: 0.0 }.deed() is none
+  expect Dip { ..stir, tool: :finger }.deed() is none
 }
 
 // The last three aim the hand again and again, without moving it.
@@ -188,7 +197,7 @@ fn meddle(edit starter: Starter, edit dice: Rng) {
 test "in any play, at any speed, deeds are ticked off just when the scorer says" {
   set_time_limit(600s)
   hours = each(Speed.all).hours_a_second * tick
-  var stirs = 0
+  var stirred = Set<Int>()
   for seed in 1..=8 {
     var starter = aged(3 + seed, seed: seed), dice = random.new(seed), how = Steering.circles
     var notebook = Notebook(), scorer = Scorer {}
@@ -207,9 +216,13 @@ test "in any play, at any speed, deeds are ticked off just when the scorer says"
       notebook.watch(starter)
       expect (seed, moment, notebook.done.has(:knock_back))
         == (seed, moment, scorer.has_earned_stir)
-      if scorer.has_earned_stir { stirs += 1 }
+      if scorer.trapped is some(trapped) {
+        expect notebook.dip?.trapped == trapped and notebook.dip?.stirred_out == scorer.stirred_out
+      }
+
+      if scorer.has_earned_stir { stirred.add(seed) }
     }
   }
 
-  expect stirs > 1
+  expect 0 < stirred.size < 8
 }

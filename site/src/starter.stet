@@ -100,6 +100,9 @@ pub fn Starter.step(edit self, hours: F64) {
   claim identical(@culture, risen.culture)
   claim identical(@jolt, max(0.0, old @jolt - 2.5 * tick))
 
+  // However the hand sinks or is carried along, that never counts as the player moving it.
+  claim @hand.ticks_since_moved == (old @hand.ticks_since_moved).map(ticks => ticks + 1)
+
   @ferment(hours)
   @events.clear()
   if @jolt == 1.0 { @events.push(:thumped) }
@@ -129,6 +132,11 @@ pub fn fermented(starter: Starter, hours: F64) -> Starter {
   var risen = copy starter
   risen.ferment(hours)
   risen
+}
+
+// The gas that went straight from pockets to the air in the latest tick.
+pub fn Starter.vented(self) -> Int {
+  @events.sum(event => if event is :vented(_, units) { units } else { 0 })
 }
 
 pub fn Starter.is_being_fed(self) -> Bool { @pour_left > 0.0 }
