@@ -305,11 +305,12 @@ const stir_deed = "Stir half the gas out in one go"
 fn is_ticked_off(tab: BrowserTab, deed: Str) -> Bool { tab.texts(css(".done .deed")).has(deed) }
 
 // Presses, and drags round the jar in wide circles, each of which takes a second and a quarter.
-fn stir(tab: BrowserTab, seconds: Int) {
+fn stir(tab: BrowserTab, seconds: Int, is_thumped: Bool = false) {
   for tenth in 0..seconds * 10 {
     angle = F64(tenth) * tau / 12.5
     point_at(tab, 100.0 * angle.cos(), 100.0 * angle.sin() - 170.0)
     if tenth == 0 { tab.pointer_down() }
+    if is_thumped and tenth == seconds * 5 { tab.press("t") }
     wait(100ms)
   }
 }
@@ -370,4 +371,15 @@ test "arrow keys and a touch can stir, but holding Space or a finger still can't
   wait(200ms)
   expect number(tab, "Trapped") < trapped / 2
   expect is_ticked_off(tab, stir_deed) == is_moved
+}
+
+test "a thump is ticked off with the hand away, but not in the middle of a stir" {
+  set_time_limit(300s)
+  (hours, is_stirring) = each((5, true), (7, true), (7, false))
+  tab = open_kitchen()
+  skip(tab, hours - 3)
+  tab.click("Stir")
+  if is_stirring { stir(tab, 2, is_thumped: true) } else { tab.press("t") }
+  wait(500ms)
+  expect is_ticked_off(tab, "Break 30 walls with one thump") != is_stirring
 }

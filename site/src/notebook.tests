@@ -127,12 +127,13 @@ fn circling(moment: Int) -> Point {
 }
 
 // Stirs hard for eight seconds and lets go. It returns the units that puffed out.
-fn Notebook.stir(edit self, edit starter: Starter, speed: Speed) -> Int {
+fn Notebook.stir(edit self, edit starter: Starter, speed: Speed, thump_at: Int? = none) -> Int {
   var puffed = 0
   starter.hand.tool = :spoon
   starter.hand.press()
   for moment in 0..480 {
     starter.hand.aim_at(circling(moment))
+    if moment == thump_at { starter.thump() }
     @follow(edit starter, 1, hours: speed.hours_a_second * tick)
     puffed += starter.vented()
   }
@@ -156,6 +157,13 @@ test "a hard stir gets too little out of a four-hour batch" {
   expect F64(starter.gas.trapped()).is_near(6000.0, 50.0)
   expect 1450 < notebook.stir(edit starter, :paused) < 2550
   expect not notebook.done.has(:knock_back)
+}
+
+test "a thump in the middle of a stir isn't credited with the spoon's walls" {
+  set_time_limit(120s)
+  var starter = aged(5), notebook = Notebook()
+  _ = notebook.stir(edit starter, :paused, thump_at: each(45, 60, 90, 240))
+  expect not notebook.done.has(:rattle)
 }
 
 test "a stir takes half of at least 2,000 units, and waits for the spoon to be let go" {
