@@ -205,7 +205,7 @@ fn meddle(edit starter: Starter, edit dice: Rng) {
 test "in any play, at any speed, deeds are ticked off just when the scorer says" {
   set_time_limit(600s)
   hours = each(Speed.all).hours_a_second * tick
-  var stirred = Set<Int>()
+  var stirred = Set<Int>(), rattled = Set<Int>()
   for seed in 1..=8 {
     var starter = aged(3 + seed, seed: seed), dice = random.new(seed), how = Steering.circles
     var notebook = Notebook(), scorer = Scorer {}
@@ -221,6 +221,7 @@ test "in any play, at any speed, deeds are ticked off just when the scorer says"
 
       // Each try has to earn its deed afresh.
       if starter.events.has(:touched) { _ = notebook.done.swap_remove(:knock_back) }
+      if starter.events.has(:thumped) { _ = notebook.done.swap_remove(:rattle) }
       notebook.watch(starter)
       expect (seed, moment, notebook.done.has(:knock_back))
         == (seed, moment, scorer.has_earned_stir)
@@ -228,9 +229,12 @@ test "in any play, at any speed, deeds are ticked off just when the scorer says"
         expect notebook.dip?.trapped == trapped and notebook.dip?.stirred_out == scorer.stirred_out
       }
 
+      expect notebook.walls_broken == scorer.walls_broken
+      expect notebook.done.has(:rattle) == (scorer.walls_broken >= 30)
       if scorer.has_earned_stir { stirred.add(seed) }
+      if scorer.walls_broken >= 30 { rattled.add(seed) }
     }
   }
 
-  expect 0 < stirred.size < 8
+  expect 0 < stirred.size < 8 and 0 < rattled.size < 8
 }

@@ -1,5 +1,5 @@
-// Keeps the score for a stir from README.md's words, with its own figures. It goes by the count of
-// gas and by where the hand was aimed, and not by the events that the notebook reads.
+// Keeps the score for a stir and a thump from README.md's words, with its own figures. A stir goes
+// by the count of gas and by where the hand was aimed, and not by what the notebook reads.
 import ./hand { Hand }
 import ./point { Point }
 import ./starter { Starter, fermented }
@@ -12,6 +12,7 @@ pub data Scorer {
   trapped: Int? = none,
   stirred_out: Int = 0,
   has_earned_stir: Bool = false,
+  walls_broken: Int = 0,
 }
 
 pub fn Scorer.step(edit self, edit starter: Starter, hours: F64) {
@@ -21,6 +22,7 @@ pub fn Scorer.step(edit self, edit starter: Starter, hours: F64) {
   if sent_to(risen.hand, risen.hand.aim) != sent_to(risen.hand, @aim) { @moved_at = @now }
   @aim = risen.hand.aim
   @score_stir(risen, starter)
+  @score_thump(risen, starter)
 }
 
 // A tool that's in the paste goes only so shallow and so deep, wherever it's aimed.
@@ -46,4 +48,12 @@ fn Scorer.score_stir(edit self, risen: Starter, after: Starter) {
   } else if @moved_at is some(then) and @now - then < 30 {
     @stirred_out += risen.gas.trapped() - after.gas.trapped()
   }
+}
+
+// A wall can be the thump's only if the hand is out of the paste, and has left no strain in it.
+fn Scorer.score_thump(edit self, risen: Starter, after: Starter) {
+  if risen.jolt == 1.0 { @walls_broken = 0 }
+  if after.jolt == 0.0 or risen.hand.entry is not none or after.hand.entry is not none { return }
+  expect risen.paste.parcels.all(parcel => parcel.strain == 0.0)
+  @walls_broken += after.events.count(event => event is :joined(_))
 }
