@@ -37,6 +37,8 @@ In the yeast's turn, pockets take in dissolved gas and leak some back. It's prov
 
 **A stir is scored by the gas that's stirred out.** That's the gas of pockets that burst or are opened while the spoon is pushed into the paste, and the player has moved it within the last half second. Gas that seeps away never counts. It's proved that each dip's count starts from nothing and gains just what those ticks report as vented, that a feed or a change of tool cancels the dip, and that a spoon's own sinking isn't a move. It's also proved that the stir is ticked off only after letting go, with a count of at least half of what the dip began with, which must be 2,000 units or more. What a tick reports, what a dip begins with, that an earned stir does get ticked off, and which gestures are moves are only tested. Holding Space isn't a move, and nor is dragging where a spoon in the paste can't follow, as past the glass.
 
+**A thump is scored by the walls that fail while the jar shakes,** which is for 0.4 seconds. It's proved that it takes a count of 30, and that the count gains nothing while a finger or a spoon is pushed into the paste. The counting is otherwise only tested, including that it skips the tick in which the hand lets go. Walls that the yeast would have broken in that moment anyway may still count, and so may those that go as the paste settles after a stir.
+
 **A cool kitchen may keep a batch in its jar,** even one that's called lively. So while the kitchen is Cool and the title is "Lively", the advice says that it's sluggish, and to try a warmer kitchen. That's only tested.
 
 ## What's only tested

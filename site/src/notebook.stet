@@ -37,7 +37,13 @@ data Dip {
   seconds_out: F64 = 0.0,
 }
 
-pub type Notebook { pub readonly done: Set<Deed> = Set(), dip: Dip? = none, walls_broken: Int = 0 }
+// `walls_broken` is the latest thump's count. `was_hand_in` is from the tick before.
+pub type Notebook {
+  pub readonly done: Set<Deed> = Set(),
+  dip: Dip? = none,
+  walls_broken: Int = 0,
+  was_hand_in: Bool = false,
+}
 
 pub fn Notebook.new() -> Notebook { Notebook {} }
 
@@ -64,15 +70,14 @@ pub fn Notebook.watch(edit self, starter: Starter) {
     }
   }
 
-  if starter.events.has(:touched) { @begin_dip(starter) }
-  for event in starter.events {
-    match event {
-      :thumped => @walls_broken = 0
-      :joined(_) if starter.jolt > 0.0 => @walls_broken += 1
-      else => {}
-    }
+  // A thump needs 30 walls, and gains none while a finger or a spoon is in the paste.
+  claim @done.has(:rattle) == ((old @done).has(:rattle) or @walls_broken >= 30)
+  claim if starter.hand.entry is not none {
+    @walls_broken == if starter.events.has(:thumped) { 0 } else { old @walls_broken }
   }
 
+  if starter.events.has(:touched) { @begin_dip(starter) }
+  @count_walls(starter)
   if @walls_broken >= 30 { @done.add(:rattle) }
   if starter.is_lifting_lid() { @done.add(:lift) }
   if max(starter.smears.left, starter.smears.right) > jar.floor - flat_depth { @done.add(:spill) }
@@ -83,6 +88,17 @@ pub fn Notebook.watch(edit self, starter: Starter) {
     dip.follow(starter)
     if dip.deed() is some(deed) { @done.add(deed) }
   }
+}
+
+// Walls fail before the hand moves, so in the tick when it lets go, they still bear its strain.
+fn Notebook.count_walls(edit self, starter: Starter) {
+  if starter.events.has(:thumped) { @walls_broken = 0 }
+  is_hand_in = starter.hand.entry is not none
+  if starter.jolt > 0.0 and not is_hand_in and not @was_hand_in {
+    @walls_broken += starter.events.count(event => event is :joined(_))
+  }
+
+  @was_hand_in = is_hand_in
 }
 
 // A finger that goes back in before the paste has settled is still making the same dent.
