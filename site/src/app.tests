@@ -383,3 +383,20 @@ test "a thump is ticked off with the hand away, but not in the middle of a stir"
   wait(500ms)
   expect is_ticked_off(tab, "Break 30 walls with one thump") != is_stirring
 }
+
+test "Feed keeps the focus through its pour, and does nothing until that's over" {
+  set_time_limit(180s)
+  tab = open_kitchen()
+  tab.focus("Thump")
+  tab.press("tab")
+  tab.press("enter")
+  wait(1s)
+  expect tab.is_visible("Being fed") and tab.is_focused("Feed") and tab.is_disabled("Feed")
+  tab.press("enter")
+
+  // A pour takes 3.4 seconds, so a second one would still be going.
+  wait(2.6s)
+  expect not tab.is_visible("Being fed") and tab.is_focused("Feed") and tab.is_enabled("Feed")
+  tab.press("enter")
+  expect tab.is_visible("Being fed")
+}
