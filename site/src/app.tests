@@ -400,3 +400,24 @@ test "Feed keeps the focus through its pour, and does nothing until that's over"
   tab.press("enter")
   expect tab.is_visible("Being fed")
 }
+
+// These are read from the page, so that one that's added later is tested too.
+fn controls_of(tab: BrowserTab) -> List<Text> {
+  found = tab.texts(css("button, summary")).map(text => css("button, summary", text: text))
+  expect found.size >= 16
+  found
+}
+
+test "every control keeps the focus when it's pressed, and when a feed begins under it" {
+  set_time_limit(300s)
+  tab = open_kitchen()
+  for control in controls_of(tab) {
+    tab.reload()
+    tab.focus(control)
+    for key in ["enter", "space", "f"] {
+      tab.press(key)
+      wait(100ms)
+      expect tab.is_focused(control)
+    }
+  }
+}
