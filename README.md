@@ -15,7 +15,7 @@ It's written in Stet, whose pages are experimental. It has only been tried in Ch
 - **Prod:** press on the jar. Hold and drag to push further.
 - **Stir:** take the spoon, and drag it round the jar.
 - **Thump:** press the button, or the counter. Quick thumps each throw the paste less far, so drumming can't empty the jar.
-- **Feed:** swap most of the batch for fresh paste. Coarser flour works faster, and has weaker walls. Any flour springs back while it's young.
+- **Feed:** swap most of the batch for fresh paste. Coarser flour works faster, and has weaker walls. Any flour springs back while it's young. During the pour the button is unavailable, but keeps the focus.
 - **Hours** sets how fast the yeast lives. Pausing stops only the yeast, so you can poke at leisure.
 - **Kitchen** sets the warmth. A cool jar is slower, and keeps more of its gas dissolved.
 

@@ -51,6 +51,7 @@ main { display: grid; grid-template-columns: minmax(20rem, 1fr) minmax(20rem, 23
 
 .tools > button { background: var(--paper); border-color: transparent }
 .tools > button:hover { background: white }
+.tools > button:focus-visible { outline-color: #f1c25f }
 .tools .segmented button { padding-inline: 0.8rem }
 
 .panel {

@@ -392,6 +392,7 @@ test "Feed keeps the focus through its pour, and does nothing until that's over"
   tab.press("enter")
   wait(1s)
   expect tab.is_visible("Being fed") and tab.is_focused("Feed") and tab.is_disabled("Feed")
+  expect tab.attribute("Feed", "aria-disabled") == "true"
   tab.press("enter")
 
   // A pour takes 3.4 seconds, so a second one would still be going.

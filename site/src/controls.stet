@@ -16,7 +16,8 @@ pub view Tools() {
       }
     </div>
     <button on.click={kitchen.thump()}><Icon name={icons.hand_fist}/>"Thump"</button>
-    <button disabled={kitchen.starter.is_being_fed()} on.click={kitchen.feed()}>
+    // A button that's really disabled would lose the focus.
+    <button aria-disabled={kitchen.starter.is_being_fed()} on.click={kitchen.feed()}>
       <Icon name={icons.wheat}/>"Feed"
     </button>
   </div>
