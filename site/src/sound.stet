@@ -4,6 +4,11 @@ import random
 import ./puffs
 import ./starter
 
+// A test can't make the browser suspend its sound, so it listens at this port instead.
+pub port Speaker {
+  resume(context: AudioContext) within forever -> resumed | refused
+}
+
 pub var is_on = true
 
 // A browser allows sound only after a click or a key press, so this is made at the first of those.
