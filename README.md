@@ -18,6 +18,7 @@ It's written in Stet, whose pages are experimental. It has only been tried in Ch
 - **Feed:** swap most of the batch for fresh paste. Coarser flour works faster, and has weaker walls. Any flour springs back while it's young. During the pour the button is unavailable, but keeps the focus.
 - **Hours** sets how fast the yeast lives. Pausing stops only the yeast, so you can poke at leisure.
 - **Kitchen** sets the warmth. A cool jar is slower, and keeps more of its gas dissolved.
+- **Sound** mutes the page at once. If the browser suspends the sound, the next click, tap or key resumes it, unless it's muted.
 
 The keys are P, S, T and F. With the focus on the jar, the arrows move your hand and Space pushes it in. Nothing is saved, so a reload brings a new jar.
 
@@ -49,7 +50,7 @@ In the yeast's turn, pockets take in dissolved gas and leak some back. It's prov
 - The yeast, the page's words and figures, the rest of the list of mischief, and the shapes of the pockets.
 - The pointer, touch and the keyboard, including gestures that are interrupted, and that the controls fit windows from 320 pixels wide.
 
-Tests read only a few pixels of the picture. They run the sounds, but nobody has listened to them. The physics is tuned to be fun, and isn't a guide to baking.
+Tests read only a few pixels of the picture. They run the sounds, and see the page ask to resume them, but nobody has listened to them. The physics is tuned to be fun, and isn't a guide to baking.
 
 ## The code
 

@@ -27,6 +27,8 @@ claim never uses Starter.join_pockets except [Starter.step]
 claim never uses Starter.burst_skins except [Starter.step]
 claim never uses Starter.poke except [Starter.step]
 
+with sound.Speaker = sound.BrowserSpeaker {}
+
 type Move = prod | stir | thump | feed
 
 const commands: List<shortcuts.Command<Move>> = [
@@ -46,6 +48,14 @@ fn hear_key(event: KeyEvent) {
     :stir => kitchen.pick_up(:spoon)
     :thump => kitchen.thump()
     :feed => kitchen.feed()
+  }
+}
+
+// A screen reader's click may come with no pointer or key. This also hears the one that unmutes.
+task hear_clicks {
+  loop {
+    await Window.wait_for(["click"])
+    sound.wake()
   }
 }
 

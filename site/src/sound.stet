@@ -9,26 +9,62 @@ pub port Speaker {
   resume(context: AudioContext) within forever -> resumed | refused
 }
 
+pub data BrowserSpeaker {}
+
+pub BrowserSpeaker is Speaker {
+  fn resume(self, context: AudioContext) -> Speaker.resume {
+    await context.resume() catch _ { return :refused }
+    :resumed
+  }
+}
+
 pub var is_on = true
 
 // A browser allows sound only after a click or a key press, so this is made at the first of those.
 var audio: AudioContext? = none
 var hiss: AudioBuffer? = none
 
+// Every noise goes through this, so that one that was suspended can't finish on a muted page.
+var outlet: GainNode? = none
+
 // When the last noises were made. Without a pause after each, a collapse would be a roar.
 var last_pop = -1.0
 var last_sigh = -1.0
 
-pub fn toggle() { @is_on = not @is_on }
+pub fn toggle() {
+  @is_on = not @is_on
+  if @outlet is some(outlet) {
+    outlet.gain.value = if @is_on { 1.0 } else { 0.0 }
+  }
+}
 
+// Call this at every click, tap or key.
 pub fn wake() {
-  if @audio is not none or not window.supports("AudioContext") { return }
+  if not @is_on { return }
+  if @audio is none and window.supports("AudioContext") { set_up() }
+  if @audio is some(context) { resume(context) }
+}
+
+// This does nothing to sound that's running. A browser may refuse or never answer, so each call
+// asks afresh.
+action resume(context: AudioContext) {
+  restart if running
+
+  _ = await Speaker.resume(context)
+}
+
+fn set_up() {
   var rng = random.new(1), samples = List<F32>()
   for _ in 0..16_000 { samples.push(F32(rng.float() * 2.0 - 1.0)) }
   buffer = AudioBuffer(length: samples.size, sample_rate: 16_000)
   buffer.copy_to_channel(samples, 0)
   @hiss = buffer
-  @audio = AudioContext()
+
+  context = AudioContext()
+  node = GainNode(context)
+  node.connect(context.destination)
+  @outlet = node
+  @audio = context
 }
 
 pub fn play(event: starter.Event) {
@@ -92,6 +128,6 @@ fn envelope(context: AudioContext, seconds: F64, volume: F64) -> GainNode {
   node.gain.set_value_at_time(0, now)
   node.gain.linear_ramp_to_value_at_time(volume, now + seconds * 0.12)
   node.gain.exponential_ramp_to_value_at_time(0.002, now + seconds)
-  node.connect(context.destination)
+  node.connect(@outlet else panic("the sound isn't set up"))
   node
 }
