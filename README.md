@@ -26,7 +26,9 @@ The keys are P, S, T and F. With the focus on the jar, the arrows move your hand
 
 In each tick the yeast has its turn, then walls fail, then skins burst, and then the hand pokes. The proofs cover the whole tick that the page runs, whether or not hours pass, but say nothing of one that panics. The compiler checks that the page uses the ways to move gas only in a tick or a feed. It wouldn't stop a new function in gas.stet from writing the count directly, if that still added up, or the page from swapping the whole jar for another.
 
-**All gas made is counted in whole units, as dissolved, trapped or escaped.** It's proved that the three always add up to what was made, that no count goes below zero, and that no tick, feed or thump brings escaped gas back. A thump moves no gas by itself, and a feed either keeps a pocket as it was or throws it away whole. The count runs on across feeds, and a feed dissolves no gas, so what it throws away counts as escaped. How much a feed throws away is only tested, and so is that the page keeps one jar and shows its count.
+**All gas made is counted in whole units, as dissolved, trapped or escaped.** It's proved that the three always add up to what was made, that no count goes below zero, and that no tick, feed or thump brings escaped gas back. A thump moves no gas by itself, and a feed either keeps a pocket as it was or throws it away whole. The count runs on across feeds, and a feed dissolves no gas, so what it throws away counts as escaped. How much a feed throws away is only tested, and so is that the page shows its count.
+
+**The page keeps one jar, and its count never starts over.** That's only tested. A test presses every button that it finds on the page, and tries each key and gesture, before, during and after a pour. None may lower the gas made or the gas escaped.
 
 **Pockets join only when the wall between them fails.** It's proved that a tick takes each wall in turn, and joins its pockets exactly when it's stretched past its strength and still has gas on both sides. The larger pocket gets all the gas of both, and no other changes. It's also proved that the walls are just those between pockets that touch and are tied by a strand. Tying the strands, measuring the gaps, and working out each stretch and strength are only tested. Pockets that have just met may wait a tick for their strand, and so for their wall.
 

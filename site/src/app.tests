@@ -1,5 +1,5 @@
 import math { tau }
-import test_tabs { BrowserTab, css, open_blank_tab, wait }
+import test_tabs { BrowserTab, becomes_true, css, open_blank_tab, wait }
 
 with test_tabs
 
@@ -420,5 +420,104 @@ test "every control keeps the focus when it's pressed, and when a feed begins un
       wait(100ms)
       expect tab.is_focused(control)
     }
+  }
+}
+
+fn gas_made(tab: BrowserTab) -> Int {
+  text = tab.texts(css(".gas h2 span"))[0]
+  text.replace(",", "").replace(" units", "").to_int() else panic("not a number")
+}
+
+data Count { made: Int = 0, escaped: Int = 0 }
+
+fn Count.expect_no_fall(edit self, tab: BrowserTab) {
+  now = Count { made: gas_made(tab), escaped: number(tab, "Escaped") }
+  expect now.made >= @made and now.escaped >= @escaped
+  self = now
+}
+
+test "the settings leave the jar as it was, and the speeds only move it on" {
+  set_time_limit(180s)
+  tab = open_kitchen()
+  skip(tab, 3)
+  wait(2s)
+  made = gas_made(tab)
+  for label in ["Cool", "Mild", "Warm", "White", "Wholemeal", "Rye", "Prod", "Stir", "Sound"] {
+    tab.click(label)
+    wait(100ms)
+    expect figure(tab, "Since fed") == "6h 00m" and gas_made(tab) == made
+  }
+
+  var count = Count { made, escaped: number(tab, "Escaped") }
+  for (label, time) in [("Slow", "6h 09m"), ("Fast", "6h 33m"), ("Race", "7h 33m")] {
+    tab.click(label)
+    count.expect_no_fall(tab)
+    wait(1s)
+    count.expect_no_fall(tab)
+    expect figure(tab, "Since fed") == time
+  }
+}
+
+type Input =
+  | button(Text)
+  | key(Text)
+  | point_at(x: F64, y: F64)
+  | pointer_down
+  | pointer_up
+  | finger_down
+  | cancel_touch
+  | hide
+
+fn give(tab: BrowserTab, input: Input) {
+  match input {
+    :button(target) => tab.press_in(target, "enter")
+    :key(key) => tab.press_in(css("canvas"), key)
+    :point_at(x, y) => point_at(tab, x, y)
+    :pointer_down => tab.pointer_down()
+    :pointer_up => tab.pointer_up()
+    :finger_down => tab.finger_down(css("canvas"), middle(tab), 500.0)
+    :cancel_touch => tab.cancel_touch()
+    :hide => {
+      tab.hide()
+      tab.show()
+    }
+  }
+}
+
+fn inputs_of(tab: BrowserTab) -> List<Input> {
+  var inputs = controls_of(tab).map(control => Input.button(control))
+  for command in commands { inputs.push(:key(command.keys)) }
+  for key in ["left", "right", "up", "down", "space"] { inputs.push(:key(key)) }
+
+  // These press the jar, and then the counter.
+  inputs.extend([:point_at(0.0, -150.0), :pointer_down, :point_at(60.0, -100.0), :pointer_up])
+  inputs.extend([:point_at(-220.0, 10.0), :pointer_down, :pointer_up])
+  inputs.extend([:finger_down, :cancel_touch, :hide])
+  inputs
+}
+
+fn finish_pouring(tab: BrowserTab) { expect becomes_true(4s, () => tab.is_enabled("Feed")) }
+
+test "no control, key or gesture lowers the gas made or escaped, before, in or after a pour" {
+  set_time_limit(600s)
+  tab = open_kitchen(has_touch: true)
+  var count = Count {}
+  for (is_pouring, flour) in [(false, "White"), (true, "Wholemeal"), (false, "Rye")] {
+    // This puts the count well ahead of a new jar's, and of the one that was last thrown away.
+    skip(tab, 2)
+    count.expect_no_fall(tab)
+    for input in inputs_of(tab) {
+      if is_pouring { tab.press("f") } else { finish_pouring(tab) }
+      count.expect_no_fall(tab)
+      give(tab, input)
+      wait(50ms)
+      count.expect_no_fall(tab)
+    }
+
+    finish_pouring(tab)
+    tab.click(flour)
+    tab.click("Feed")
+    finish_pouring(tab)
+    count.expect_no_fall(tab)
   }
 }
