@@ -47,6 +47,7 @@ In the yeast's turn, pockets take in dissolved gas and leak some back. It's prov
 ## What's only tested
 
 - The geometry and the amounts that feed the rules. A referee works out the walls, the air and the tool's reach with its own code, and expects the exact gas in every pocket after each tick, given the yeast's turn. It checks that turn to within a few units. It watches prodding, stirring, thumping, random play and jars that are left alone. It has its own copy of the figures, so a retuned wall, skin, tool or leak has to be changed there too.
+- What feeds the score. A scorer with its own code follows random play at each speed, and expects the exact count for a stir and a thump after each tick. That the page scores every tick is only tested too.
 - That a young batch springs back, and an old one caves in, with each of the three flours. Five seconds after a click, a young batch usually keeps about an eighth of its dent, and seldom over a quarter. A finger that's held down can leave about a third.
 - Lifting the lid and spilling, with each flour in a mild kitchen, and that no quickly repeated move empties the jar. All of the motion is tried on a few fixed seeds, and the size of a cave-in varies from jar to jar.
 - The yeast, the page's words and figures, the rest of the list of mischief, and the shapes of the pockets.
