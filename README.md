@@ -15,12 +15,34 @@ It's written in Stet, whose pages are experimental. It has only been tried in Ch
 - **Prod:** press on the jar. Hold and drag to push further.
 - **Stir:** take the spoon, and drag it round the jar.
 - **Thump:** press the button, or the counter. Quick thumps each throw the paste less far, so drumming can't empty the jar.
-- **Feed:** swap most of the batch for fresh paste. Coarser flour works faster, and has weaker walls. Any flour springs back while it's young. During the pour the button is unavailable, but keeps the focus.
+- **Feed:** swap most of the batch for fresh paste. Coarser flour works faster, and has weaker walls. Fresh paste lies about level within five seconds of the pour, and any flour springs back while it's young.
+- **Bake:** a feed whose discard goes to the oven. During a pour, Feed and Bake are unavailable, but keep the focus.
+- **The shelf** has the last five loaves, newest first, and the best. Press one to open it.
 - **Hours** sets how fast the yeast lives. Pausing stops only the yeast, so you can poke at leisure.
 - **Kitchen** sets the warmth. A cool jar is slower, and keeps more of its gas dissolved.
 - **Sound** mutes the page at once. If the browser suspends the sound, the next click, tap or key resumes it, unless it's muted.
 
-The keys are P, S, T and F. With the focus on the jar, the arrows move your hand and Space pushes it in. Nothing is saved, so a reload brings a new jar.
+The keys are P, S, T, F and B, and Escape closes a loaf. With the focus on the jar, the arrows move your hand and Space pushes it in. Only the shelf is saved, so a reload brings a new jar, count and list of mischief.
+
+## Loaves
+
+All of the discard is baked, including paste above the rim, except for spills, which are outside the glass and below the rim. Each pocket in it becomes one hole with the same gas, which counts as escaped. Dissolved gas makes no hole. The verdict is the first that fits:
+
+| Verdict | When |
+|-|-|
+| Brick | It has under 3,000 units |
+| Sour pancake | The batch was past ripe |
+| Mouse hole | One hole has at least a fifth of the gas |
+| Prize loaf | The batch was ripe, and it has 12,000 units or more |
+| Good loaf | It has 8,000 units or more |
+| Dense loaf | Otherwise |
+
+- While a batch is ripe and lifting its lid, the advice is to bake it now.
+- More gas makes a loaf taller, though a pancake slumps, and the batch's own flour colors the crumb. Every hole is drawn inside the crust, overlapping no other, with an area in proportion to its gas.
+- While a loaf is open no hours pass, but the pour goes on and the controls work. Close or Escape puts it away, and the keyboard keeps its place.
+- The best is the Prize loaf with the most gas, or the earlier on a tie, however long ago it was baked.
+- If the saved shelf can't be read, it starts empty. If it can't be saved, baking still works.
+- Baking a Prize loaf or a Mouse hole is ticked off as mischief, and opening one never is. A bake cancels a stir or a prod, as a feed does.
 
 ## The rules, and what's proved
 
