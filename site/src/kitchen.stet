@@ -32,7 +32,7 @@ pub var hour = 9.0
 var seconds_owed = 0.0
 
 // The page opens on a batch that was fed three hours ago, so that there's something to see.
-fn under_way(seed: Int) -> Starter {
+pub fn under_way(seed: Int) -> Starter {
   var batch = Starter(seed)
   for _ in 0..60 { batch.step(0.05) }
 

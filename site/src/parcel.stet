@@ -20,6 +20,7 @@ const falling_speed = 420.0
 // `strain` is the extra stretch that the player is putting on its walls.
 // `is_exposed` says whether the parcel was next to the open air when that was last mapped.
 // `drains_into` is the pocket that this one has joined, for as long as it takes to shrink away.
+// `is_runny` is true of fresh paste until its pour is over.
 pub data Parcel {
   at: Point,
   velocity: Point = Point {},
@@ -28,6 +29,7 @@ pub data Parcel {
   strain: F64 = 0.0,
   is_exposed: Bool = false,
   drains_into: Int? = none,
+  is_runny: Bool = false,
 }
 
 pub fn pocket_radius(units: Int) -> F64 { (F64(units) * unit_area / pi).sqrt() }

@@ -59,9 +59,20 @@ pub fn Paste.flow(edit self, freshness: F64, hours: F64, probe: Probe? = none) {
   }
 }
 
+// Presses down the runny paste that stands above `level`. Discs jam where a liquid would flow, so
+// their own weight leaves them lumpy.
+pub fn Paste.level_off(edit self, level: F64) {
+  for edit parcel in @parcels {
+    if parcel.is_runny and parcel.at.y < level + 5.0 { parcel.velocity.y += 4000.0 * tick }
+  }
+}
+
 // Gives poured paste the grip that it would have after half an hour's rest. Without that, it has
 // no shape to spring back to.
-pub fn Paste.knit(edit self) { strands.age(edit @strands, @parcels, 1.0, 5.0) }
+pub fn Paste.knit(edit self) {
+  for edit parcel in @parcels { parcel.is_runny = false }
+  strands.age(edit @strands, @parcels, 1.0, 5.0)
+}
 
 // Old paste has no bounce, and is slow to fill a hole.
 fn Paste.deaden(edit self, freshness: F64) {
@@ -83,7 +94,8 @@ pub fn Paste.refresh(edit self, edit rng: Rng) -> List<Bool> {
   var is_replaced = List.filled(@parcels.size, false)
   for place, i in order[parcels_kept..] {
     is_replaced[i] = true
-    @parcels[i] = Parcel { at: in_stream(place) + rng.float(), velocity: Point(0.0, 300.0) }
+    at = in_stream(place) + rng.float()
+    @parcels[i] = Parcel { at, velocity: Point(0.0, 300.0), is_runny: true }
   }
 
   @strands.retain(strand => not is_replaced[strand.first] and not is_replaced[strand.second])

@@ -18,6 +18,9 @@ pub const flat_depth = 163.0
 
 pub const pour_seconds = 3.4
 
+// The paste is leveled for this long at the end of a pour, as the last of it lands.
+const leveling_seconds = 0.9
+
 // Gluten that's weaker than this can't hold up a finger, which sinks while things keep breaking.
 const rotten = 0.42
 
@@ -120,6 +123,7 @@ fn Starter.move_paste(edit self, hours: F64, probe: Probe?) {
   claim identical(@culture, old @culture) and identical(@jolt, max(0.0, old @jolt - 2.5 * tick))
 
   for pocket, edit parcel in @paste.parcels { parcel.fit(@gas.pockets[pocket], tick) }
+  if 0.0 < @pour_left < leveling_seconds { @paste.level_off(@level()) }
   @paste.flow(@culture.freshness, hours, probe: probe)
   @survey()
   @jolt = max(0.0, @jolt - 2.5 * tick)

@@ -1,4 +1,6 @@
 import ./batches { aged, leave, leave_until, rest }
+import ./kitchen { Speed, under_way }
+import ./notebook { Notebook }
 import ./parcel { Parcel }
 import ./referee { Referee }
 import ./strands { Strand }
@@ -131,6 +133,40 @@ test "a second feed during the pour does nothing" {
   (culture, escaped) = (starter.culture, starter.gas.escaped)
   starter.feed(:white)
   expect starter.culture == culture and starter.gas.escaped == escaped
+}
+
+// How far the highest point of the surface is above the lowest.
+fn unevenness(starter: Starter) -> F64 {
+  heights = List.filled_by(57, i => starter.air.surface_at(F64(i - 28) * 5.0)).sorted()
+  heights[56] - heights[0]
+}
+
+test "five seconds after a pour, the paste is about level and is all in the jar" {
+  set_time_limit(300s)
+  (hours, flour, seed) = each((3, Flour.white, 1), (3, Flour.rye, 2), (10, Flour.wholemeal, 3))
+  var starter = aged(hours, seed: seed)
+  starter.feed(flour)
+  while starter.is_being_fed() { starter.step(0.0) }
+  speed = each(Speed.all)
+  for _ in 0..300 { starter.step(speed.hours_a_second * tick) }
+  expect unevenness(starter) <= flat_depth / 4.0 and starter.paste.spilled() == 0
+}
+
+test "a young batch's feed lies level at Pause, and a click then bounces off it" {
+  set_time_limit(300s)
+  var starter = under_way(each(1..=12)), notebook = Notebook()
+  starter.feed(:white)
+  while starter.is_being_fed() { starter.step(0.0) }
+  rest(edit starter, 300)
+  expect unevenness(starter) <= flat_depth / 4.0
+  starter.hand.press()
+  starter.hand.release()
+  for _ in 0..240 {
+    starter.step(0.0)
+    notebook.watch(starter)
+  }
+
+  expect notebook.done.has(:bounce)
 }
 
 fn make_a_random_move(edit starter: Starter, edit dice: Rng) {

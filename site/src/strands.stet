@@ -13,7 +13,7 @@ const stickiness = 190.0
 // is the force that the strand has for each unit of stretch.
 pub data Strand { first: Int, second: Int, grip: F64 = 0.0, pull: F64 = 0.0 }
 
-// Lets strands tighten, slip or snap.
+// Lets strands tighten, slip or snap. Runny paste gets no grip, or it would set in a heap.
 pub fn age(edit strands: List<Strand>, parcels: [Parcel], freshness: F64, seconds: F64) {
   spring = freshness.powi(3)
   slip = 0.02 + 1.4 * (1.0 - freshness).powi(2)
@@ -22,6 +22,7 @@ pub fn age(edit strands: List<Strand>, parcels: [Parcel], freshness: F64, second
     gap = parcels[strand.first].gap_to(parcels[strand.second])
     change = if gap < 1.0 { 0.15 } else { -slip * min(gap, 6.0) }
     strand.grip = if gap > longest { 0.0 } else { (strand.grip + change * seconds).clamp(0.0, 1.0) }
+    if parcels[strand.first].is_runny or parcels[strand.second].is_runny { strand.grip = 0.0 }
     strand.pull = 1500.0 * spring * strand.grip + (if gap < reach { stickiness } else { 0.0 })
   }
 
