@@ -1,5 +1,6 @@
 // Jars for the tests to work on.
-import ./culture { Flour }
+import ./culture { Age, Flour }
+import ./loaf { Loaf }
 import ./point { Point }
 import ./starter { Starter }
 
@@ -38,4 +39,23 @@ pub fn prod(edit starter: Starter) {
   starter.hand.press()
   rest(edit starter, 90)
   starter.hand.release()
+}
+
+// Stirs hard for eight seconds, while no hours pass, and then lets go.
+pub fn stir_hard(edit starter: Starter) {
+  starter.hand.tool = :spoon
+  starter.hand.press()
+  for moment in 0..480 {
+    starter.hand.aim_at(Point(0.0, -170.0) + Point.toward(F64(moment) / 12.0) * 100.0)
+    starter.step(0.0)
+  }
+
+  starter.hand.release()
+}
+
+// A white loaf whose holes each have `largest` units, but for a first that has any remainder.
+pub fn loaf_of(age: Age, gas: Int, largest: Int, hours: F64 = 10.0) -> Loaf {
+  var holes = List.filled(gas / largest, largest)
+  if gas % largest > 0 { holes.insert(0, gas % largest) }
+  Loaf(:white, age, hours, holes)
 }

@@ -1,9 +1,11 @@
 // What the rules say should happen to the pockets. These are only for claims, and are kept apart
 // from the code that they judge.
+import ./culture { Flour }
 import ./gas { Wall }
 import ./hand { Hand }
 import ./parcel { Parcel }
 import ./probe { Probe }
+import ./starter { Starter }
 import ./walls { skin_strength }
 
 // There's a wall between two pockets if a strand ties their parcels, and this is true of them.
@@ -59,4 +61,23 @@ pub spec fn have_kept_shape(before: [Parcel], after: [Parcel]) -> Bool {
       drains_into: after[i].drains_into,
     })
   }
+}
+
+// The jar as a feed leaves it.
+pub fn fed(starter: Starter, flour: Flour) -> Starter {
+  var after = copy starter
+  after.feed(flour)
+  after
+}
+
+// The gas in each of the first `count` pockets that a feed took out of the jar. That leaves out
+// spills, which are past the middle of the glass and below the rim.
+pub spec fn baked_pockets(before: Starter, after: Starter, count: Int) -> [Int] {
+  if count <= 0 { return [] }
+  earlier = baked_pockets(before, after, count - 1)
+  parcel = before.paste.parcels.get(count - 1) else return earlier
+  units = before.gas.pockets.get(count - 1) else return earlier
+  is_spill = parcel.at.y > -372.0 and not (parcel.at.x.abs() < 155.0)
+  is_gone = units > 0 and after.gas.pockets.get(count - 1) == 0
+  if is_gone and not is_spill { earlier + [units] } else { earlier }
 }

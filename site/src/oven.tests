@@ -1,0 +1,93 @@
+import ./batches { rest, stir_hard }
+import ./kitchen { under_way }
+import ./loaf { Verdict }
+import ./paste { tick }
+
+// The first screen's jar, left at the fast speed until this many hours since it was fed.
+fn left_until(hours: Int, seed: Int = 1) -> Starter {
+  var starter = under_way(seed)
+  for _ in 0..(hours - 3) * 150 { starter.step(0.4 * tick) }
+  starter
+}
+
+// The gas in each pocket that a bake threw away, by where it was.
+data Discard { inside: List<Int> = [], above: List<Int> = [], spilled: List<Int> = [] }
+
+// This goes by which parcels were moved, and not by the count of gas.
+fn discard_between(before: Starter, after: Starter) -> Discard {
+  var discard = Discard {}
+  for pocket, units in before.gas.pockets {
+    at = before.paste.parcels[pocket].at
+    if units == 0 or after.paste.parcels[pocket].at == at { continue }
+    if at.y <= -372.0 {
+      discard.above.push(units)
+    } else if at.x.abs() >= 155.0 {
+      discard.spilled.push(units)
+    } else {
+      discard.inside.push(units)
+    }
+  }
+
+  discard
+}
+
+test "a batch that's left alone bakes into the loaf for its hour, and the count follows" {
+  set_time_limit(300s)
+  (hours, verdict, least, most) = each(
+    (3, Verdict.brick, 2200, 2600),
+    (5, Verdict.dense, 5600, 6600),
+    (7, Verdict.good, 9900, 11_600),
+    (10, Verdict.prize, 12_900, 16_400),
+    (14, Verdict.pancake, 9500, 11_800),
+  )
+
+  // The ranges are from twelve jars. The first two here are a little flatter and fuller than those.
+  (seed, percent_outside) = each((1, 3), (2, 3), (3, 0))
+  before = left_until(hours, seed: seed)
+  var starter = copy before
+  loaf = bake(edit starter, :rye) else panic("no loaf")
+  expect loaf.verdict() == verdict
+  expect least * (100 - percent_outside) <= 100 * loaf.gas() <= most * (100 + percent_outside)
+  expect loaf.flour == :white and loaf.hours.is_near(F64(hours), 0.001)
+  expect starter.culture.flour == :rye and starter.paste.spilled() == 0
+  if hours == 3 { expect 95 <= loaf.holes.size <= 120 }
+
+  discard = discard_between(before, starter)
+  expect loaf.holes.sorted() == (discard.inside + discard.above).sorted()
+  if hours <= 7 { expect discard.spilled.is_empty() }
+  if hours == 10 { expect not discard.above.is_empty() }
+  if hours == 14 { expect not discard.spilled.is_empty() }
+
+  (was, now) = (before.gas, starter.gas)
+  gone = loaf.gas() + discard.spilled.sum()
+  expect was.trapped() - now.trapped() == gone and now.made == was.made
+  expect was.pocket_count() - now.pocket_count() == loaf.holes.size + discard.spilled.size
+  expect now.escaped - was.escaped == gone + was.dissolved - now.dissolved
+}
+
+test "a ripe batch that's stirred hard is a brick of a few hundred units" {
+  set_time_limit(120s)
+  var gas = 0
+  for seed in 1..=3 {
+    var starter = left_until(10, seed: seed)
+    stir_hard(edit starter)
+    loaf = bake(edit starter, :white) else panic("no loaf")
+    expect loaf.verdict() == :brick
+    gas += loaf.gas()
+  }
+
+  // What's left varies, from next to nothing to about a thousand units.
+  expect 200 < gas / 3 < 700
+}
+
+test "a bake does nothing during a pour, and one straight after it has hardly any gas" {
+  var starter = under_way(1)
+  starter.feed(:rye)
+  rest(edit starter, 200)
+  (culture, gas) = (starter.culture, copy starter.gas)
+  expect bake(edit starter, :white) is none
+  expect starter.culture == culture and starter.gas == gas
+  rest(edit starter, 5)
+  loaf = bake(edit starter, :white) else panic("no loaf")
+  expect (loaf.flour, loaf.hours, loaf.verdict()) == (Flour.rye, 0.0, Verdict.brick)
+}
