@@ -12,8 +12,8 @@ body { margin: 0; background: var(--paper) }
 
 main { display: grid; grid-template-columns: minmax(20rem, 1fr) minmax(20rem, 23rem); height: 100dvh }
 
-.stage { position: relative; container-type: inline-size; min-height: 0; background: #2a4a49 }
-.stage canvas { position: absolute; width: 100%; height: 100%; touch-action: none; cursor: pointer }
+.stage { position: relative; container-type: size; min-height: 0; overflow: clip; background: #2a4a49 }
+.jar { position: absolute; width: 100%; height: 100%; touch-action: none; cursor: pointer }
 
 .tools {
   position: absolute;
@@ -26,7 +26,7 @@ main { display: grid; grid-template-columns: minmax(20rem, 1fr) minmax(20rem, 23
   padding: 0.6rem 0.4rem;
 }
 
-.stage canvas:focus-visible { outline: 3px solid #f1c25f; outline-offset: -3px }
+.jar:focus-visible { outline: 3px solid #f1c25f; outline-offset: -3px }
 
 .hint {
   position: absolute;
@@ -98,11 +98,47 @@ h2 span { font: 400 0.9rem var(--font-sans); font-variant-numeric: tabular-nums 
 .done svg { color: var(--primary-text); scale: 1.15 }
 .done .deed { color: var(--muted-foreground); text-decoration: line-through #b5543a80 }
 
+.board {
+  position: absolute;
+  inset: 0.4rem 0.4rem 3.8rem;
+  display: flex;
+  flex-direction: column;
+  box-sizing: border-box;
+  max-width: 34rem;
+  height: fit-content;
+  max-height: calc(100cqh - 4.2rem);
+  margin: auto;
+  overflow-y: auto;
+  border-radius: 0.8rem;
+  outline: none;
+  background: var(--paper);
+  box-shadow: 0 0 0 2px var(--paper), 0 0.4rem 1.6rem #0008;
+}
+
+.board > button { position: absolute; top: 0.4rem; left: 0.4rem; background: var(--paper) }
+.board > button:focus-visible { outline-color: #f1c25f }
+.board canvas { width: 100%; min-height: 5rem; object-fit: contain; background: linear-gradient(#243f3e, #3d6461) }
+.board h2 { margin: 0.5rem 0.8rem 0; font-size: 1.5rem; color: var(--primary-text) }
+.board p { margin: 0 0.8rem; font-size: 0.92rem }
+.board .figures { margin: 0.4rem 0.8rem 0.6rem }
+.stage:has(.board) .hint { visibility: hidden }
+
+/* Where there's room for both, the jar moves over, so that the pour can be seen beside the loaf. */
+@container (min-width: 40rem) and (min-aspect-ratio: 1) {
+  .board { right: 52%; left: 1rem }
+  .stage:has(.board) .jar { width: 148% }
+}
+
 @media (width < 40rem), ((max-width: 760px) and (orientation: portrait)) {
   main { display: block; height: auto }
   .stage { height: max(16rem, min(68svh, 140vw)) }
 }
 
-@container (max-width: 420px) {
+@container (max-width: 500px) {
   .tools svg { display: none }
+}
+
+@container (max-width: 420px) {
+  .tools { gap: 0.3rem }
+  .tools > button, .tools .segmented button { padding-inline: 0.55rem }
 }

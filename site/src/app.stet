@@ -1,5 +1,6 @@
 // A jar of sourdough starter to prod, stir and thump.
 import widgets/shortcuts
+import ./board
 import ./controls
 import ./foam
 import ./gas { Gas }
@@ -29,13 +30,15 @@ claim never uses Starter.poke except [Starter.step]
 
 with sound.Speaker = sound.BrowserSpeaker {}
 
-type Move = prod | stir | thump | feed
+type Move = prod | stir | thump | feed | bake | close
 
 const commands: List<shortcuts.Command<Move>> = [
   shortcuts.Command { id: Move.prod, label: "Prod", keys: "p" },
   shortcuts.Command { id: Move.stir, label: "Stir", keys: "s" },
   shortcuts.Command { id: Move.thump, label: "Thump", keys: "t" },
   shortcuts.Command { id: Move.feed, label: "Feed", keys: "f" },
+  shortcuts.Command { id: Move.bake, label: "Bake", keys: "b" },
+  shortcuts.Command { id: Move.close, label: "Close the loaf", keys: "escape" },
 ]
 
 var listener = shortcuts.Listener()
@@ -48,6 +51,8 @@ fn hear_key(event: KeyEvent) {
     :stir => kitchen.pick_up(:spoon)
     :thump => kitchen.thump()
     :feed => kitchen.feed()
+    :bake => kitchen.bake()
+    :close => board.put_away()
   }
 }
 
@@ -68,7 +73,12 @@ view Keys() {
 }
 
 view Page() {
-  <main class="light" on.pointerup={sound.wake()} on.keydown={hear_key(event)}>
+  <main
+    class="light"
+    on.pointerup={sound.wake()}
+    on.keydown={hear_key(event)}
+    on.focusin={board.note_the_focus()}
+  >
     <Stage/>
     <div class="panel">
       <h1>"Poking the Sourdough Starter"</h1>

@@ -4,7 +4,7 @@ import test_tabs { BrowserTab, becomes_true, css, open_blank_tab, wait }
 with test_tabs
 
 // In this window the canvas is 700 pixels high, so that a pixel is one of the kitchen's units.
-fn open_kitchen(has_touch: Bool = false) -> BrowserTab {
+pub fn open_kitchen(has_touch: Bool = false) -> BrowserTab {
   tab = open_blank_tab()
   if has_touch { tab.add_touch_screen() }
   tab.resize(900, 700)
@@ -13,40 +13,40 @@ fn open_kitchen(has_touch: Bool = false) -> BrowserTab {
   tab
 }
 
-fn middle(tab: BrowserTab) -> F64 { tab.bounding_box(css("canvas")).width / 2.0 }
+fn middle(tab: BrowserTab) -> F64 { tab.bounding_box(css(".jar")).width / 2.0 }
 
 // The paste and its pockets are warm colors, and the tiles behind them are green.
 fn shows_paste(tab: BrowserTab, x: F64, y: F64) -> Bool {
-  color = tab.color_at(css("canvas"), middle(tab) + x, 600.0 + y)
+  color = tab.color_at(css(".jar"), middle(tab) + x, 600.0 + y)
   color.r > color.g
 }
 
-fn figure(tab: BrowserTab, label: Str) -> Text {
+pub fn figure(tab: BrowserTab, label: Str) -> Text {
   place = tab.texts(css(".figures dt")).find_where(text => text.ends_with(label))
   tab.texts(css(".figures dd"))[place else panic("no such figure")]
 }
 
-fn number(tab: BrowserTab, label: Str) -> Int {
+pub fn number(tab: BrowserTab, label: Str) -> Int {
   figure(tab, label).replace(",", "").to_int() else panic("not a number")
 }
 
-fn is_all_counted(tab: BrowserTab) -> Bool {
+pub fn is_all_counted(tab: BrowserTab) -> Bool {
   total = number(tab, "Dissolved") + number(tab, "Trapped") + number(tab, "Escaped")
   tab.texts(css(".gas h2 span")) == ["{total.with_commas()} units"]
 }
 
 // At a race, each second is an hour.
-fn skip(tab: BrowserTab, hours: Int) {
+pub fn skip(tab: BrowserTab, hours: Int) {
   tab.click("Race")
   wait(1s * hours)
   tab.click("Pause")
 }
 
 fn point_at(tab: BrowserTab, x: F64, y: F64) {
-  tab.point_at(css("canvas"), middle(tab) + x, 600.0 + y)
+  tab.point_at(css(".jar"), middle(tab) + x, 600.0 + y)
 }
 
-fn click_at(tab: BrowserTab, x: F64, y: F64) {
+pub fn click_at(tab: BrowserTab, x: F64, y: F64) {
   point_at(tab, x, y)
   tab.pointer_down()
   tab.pointer_up()
@@ -146,7 +146,7 @@ test "the keyboard stirs the gas out" {
   trapped = number(tab, "Trapped")
   tab.press("s")
   expect tab.is_visible("Drag round the jar to stir it")
-  tab.focus(css("canvas"))
+  tab.focus(css(".jar"))
   tab.key_down("space")
   for key in ["left", "right", "left", "right"] {
     for _ in 0..8 { tab.press(key) }
@@ -160,7 +160,7 @@ test "the hand lets go if the focus leaves while Space is held" {
   set_time_limit(180s)
   tab = open_kitchen()
   tab.click("Stir")
-  tab.focus(css("canvas"))
+  tab.focus(css(".jar"))
   tab.key_down("space")
   wait(1s)
   expect shows_spoon(tab)
@@ -173,8 +173,8 @@ test "a second finger doesn't take over the hand, and a canceled touch lets it g
   set_time_limit(180s)
   tab = open_kitchen(has_touch: true)
   tab.click("Stir")
-  tab.finger_down(css("canvas"), middle(tab), 500.0)
-  tab.finger_down(css("canvas"), middle(tab) + 100.0, 500.0, finger: 2)
+  tab.finger_down(css(".jar"), middle(tab), 500.0)
+  tab.finger_down(css(".jar"), middle(tab) + 100.0, 500.0, finger: 2)
   tab.finger_up(finger: 2)
   wait(4s)
   expect shows_spoon(tab)
@@ -239,7 +239,7 @@ test "the pointer reaches all of the picture that isn't next to a button" {
   tab = open_kitchen()
   (width, height) = each((900, 700), (667, 375))
   tab.resize(width, height)
-  canvas = tab.bounding_box(css("canvas"))
+  canvas = tab.bounding_box(css(".jar"))
   buttons = tab.bounding_boxes(css(".stage button"))
   var reached = 0
   for row in 0..12 {
@@ -252,7 +252,7 @@ test "the pointer reaches all of the picture that isn't next to a button" {
       if is_by_a_button { continue }
 
       // This step fails if anything else is in the way.
-      tab.point_at(css("canvas"), x, y)
+      tab.point_at(css(".jar"), x, y)
       reached += 1
     }
   }
@@ -302,10 +302,10 @@ test "cool rye is lively but sluggish, until the kitchen is warmed" {
 
 const stir_deed = "Stir half the gas out in one go"
 
-fn is_ticked_off(tab: BrowserTab, deed: Str) -> Bool { tab.texts(css(".done .deed")).has(deed) }
+pub fn is_ticked_off(tab: BrowserTab, deed: Str) -> Bool { tab.texts(css(".done .deed")).has(deed) }
 
 // Presses, and drags round the jar in wide circles, each of which takes a second and a quarter.
-fn stir(tab: BrowserTab, seconds: Int, is_thumped: Bool = false) {
+pub fn stir(tab: BrowserTab, seconds: Int, is_thumped: Bool = false) {
   for tenth in 0..seconds * 10 {
     angle = F64(tenth) * tau / 12.5
     point_at(tab, 100.0 * angle.cos(), 100.0 * angle.sin() - 170.0)
@@ -353,15 +353,15 @@ test "arrow keys and a touch can stir, but holding Space or a finger still can't
   tab.click("Stir")
   tab.click("Race")
   trapped = number(tab, "Trapped")
-  tab.focus(css("canvas"))
-  if has_touch { tab.finger_down(css("canvas"), middle(tab), 450.0) } else { tab.key_down("space") }
+  tab.focus(css(".jar"))
+  if has_touch { tab.finger_down(css(".jar"), middle(tab), 450.0) } else { tab.key_down("space") }
   for turn in 0..10 {
     (key, x) = if turn % 2 == 0 { ("left", -90.0) } else { ("right", 90.0) }
     match (has_touch, is_moved) {
       (false, false) => tab.key_repeat("space")
       (false, true) => for _ in 0..4 { tab.press(key) }
-      (true, false) => tab.finger_move(css("canvas"), middle(tab), 450.0)
-      (true, true) => tab.finger_move(css("canvas"), middle(tab) + x, 450.0)
+      (true, false) => tab.finger_move(css(".jar"), middle(tab), 450.0)
+      (true, true) => tab.finger_move(css(".jar"), middle(tab) + x, 450.0)
     }
 
     wait(400ms)
@@ -405,7 +405,7 @@ test "Feed keeps the focus through its pour, and does nothing until that's over"
 // These are read from the page, so that one that's added later is tested too.
 fn controls_of(tab: BrowserTab) -> List<Text> {
   found = tab.texts(css("button, summary")).map(text => css("button, summary", text: text))
-  expect found.size >= 16
+  expect found.size >= 17
   found
 }
 
@@ -423,7 +423,7 @@ test "every control keeps the focus when it's pressed, and when a feed begins un
   }
 }
 
-fn gas_made(tab: BrowserTab) -> Int {
+pub fn gas_made(tab: BrowserTab) -> Int {
   text = tab.texts(css(".gas h2 span"))[0]
   text.replace(",", "").replace(" units", "").to_int() else panic("not a number")
 }
@@ -471,11 +471,11 @@ type Input =
 fn give(tab: BrowserTab, input: Input) {
   match input {
     :button(target) => tab.press_in(target, "enter")
-    :key(key) => tab.press_in(css("canvas"), key)
+    :key(key) => tab.press_in(css(".jar"), key)
     :point_at(x, y) => point_at(tab, x, y)
     :pointer_down => tab.pointer_down()
     :pointer_up => tab.pointer_up()
-    :finger_down => tab.finger_down(css("canvas"), middle(tab), 500.0)
+    :finger_down => tab.finger_down(css(".jar"), middle(tab), 500.0)
     :cancel_touch => tab.cancel_touch()
     :hide => {
       tab.hide()
@@ -496,7 +496,7 @@ fn inputs_of(tab: BrowserTab) -> List<Input> {
   inputs
 }
 
-fn finish_pouring(tab: BrowserTab) { expect becomes_true(4s, () => tab.is_enabled("Feed")) }
+pub fn finish_pouring(tab: BrowserTab) { expect becomes_true(4s, () => tab.is_enabled("Feed")) }
 
 test "no control, key or gesture lowers the gas made or escaped, before, in or after a pour" {
   set_time_limit(600s)

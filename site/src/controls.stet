@@ -20,6 +20,9 @@ pub view Tools() {
     <button aria-disabled={kitchen.starter.is_being_fed()} on.click={kitchen.feed()}>
       <Icon name={icons.wheat}/>"Feed"
     </button>
+    <button aria-disabled={kitchen.starter.is_being_fed()} on.click={kitchen.bake()}>
+      <Icon name={icons.flame}/>"Bake"
+    </button>
   </div>
 }
 

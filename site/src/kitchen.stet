@@ -1,6 +1,8 @@
 // The page's state, and everything that the player can do to it.
 import ./culture { Flour, Warmth }
+import ./loaf { Loaf }
 import ./notebook { Notebook }
+import ./oven
 import ./paste { tick }
 import ./point { Point }
 import ./probe { Tool }
@@ -25,6 +27,10 @@ pub var breaths: List<Puff> = []
 // The batch as it was before the latest feed, which fades from the picture as it's thrown away.
 pub var discard: Starter? = none
 
+// No hours pass while a loaf is open. The count tells one opening from the next.
+pub var open_loaf: Loaf? = none
+pub var times_opened = 0
+
 // The time of day, in hours.
 pub var hour = 9.0
 
@@ -47,7 +53,8 @@ pub fn pass(seconds: F64) {
   @seconds_owed += min(seconds, 3.0 * tick)
   while @seconds_owed > tick / 2.0 {
     @seconds_owed -= tick
-    hours = if @starter.is_being_fed() { 0.0 } else { @speed.hours_a_second * tick }
+    is_waiting = @starter.is_being_fed() or @open_loaf is not none
+    hours = if is_waiting { 0.0 } else { @speed.hours_a_second * tick }
     @hour = (@hour + hours).floor_mod(24.0)
     @starter.step(hours)
     react()
@@ -73,6 +80,20 @@ pub fn feed() {
   @discard = @starter
   @starter.feed(@next_flour)
 }
+
+pub fn bake() {
+  batch = copy @starter
+  loaf = oven.bake(edit @starter, @next_flour) else return
+  @discard = batch
+  open(loaf)
+}
+
+pub fn open(loaf: Loaf) {
+  @open_loaf = loaf
+  @times_opened += 1
+}
+
+pub fn close_loaf() { @open_loaf = none }
 
 pub fn pick_up(tool: Tool) { @starter.hand.tool = tool }
 pub fn thump() { @starter.thump() }

@@ -59,6 +59,6 @@ pub view Mischief() {
   </section>
 }
 
-view Figure(label: Str, value: Str, ...div) {
+pub view Figure(label: Str, value: Str, ...div) {
   <div ...><dt class="caption">{label}</dt><dd>{value}</dd></div>
 }

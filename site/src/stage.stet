@@ -1,5 +1,6 @@
 // The canvas, and the loop that keeps it moving.
 import browser
+import ./board { Board }
 import ./camera { Camera }
 import ./controls
 import ./jar
@@ -75,6 +76,7 @@ task let_go_on_leaving {
 pub view Stage() {
   <div class="stage">
     <canvas
+      class="jar"
       role="application"
       tabindex="0"
       aria-label="The jar. Arrow keys move your hand, and Space pushes it in."
@@ -94,6 +96,7 @@ pub view Stage() {
       }
     </p>
     <controls.Tools/>
+    <Board/>
     <controls.SoundSwitch/>
   </div>
 }

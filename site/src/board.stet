@@ -1,0 +1,68 @@
+// The loaf that's open. It's no dialog, since the rest of the page goes on working round it.
+import browser
+import ./kitchen
+import ./loaf { Loaf }
+import ./mood
+import ./picture/bread
+import ./readings { Figure }
+
+// What last had the focus, outside the open loaf.
+var place: HTMLElement? = none
+
+pub fn note_the_focus() { @place = document.active_element?.as<HTMLElement>() }
+
+pub fn put_away() {
+  if kitchen.open_loaf is none { return }
+  kitchen.close_loaf()
+  if @place is some(element) { element.focus() }
+}
+
+// On a phone, the jar may have been scrolled out of sight.
+task bring_into_view {
+  run while kitchen.open_loaf is not none
+  restart on kitchen.times_opened
+
+  await next_draw()
+  Window.scroll_into_view("board")
+}
+
+pub view Board() {
+  // A screen reader announces what's put in a region that's already there.
+  <div class="sr-only" role="status">
+    if kitchen.open_loaf is some(loaf) {
+      <p key={kitchen.times_opened}>"{loaf.verdict().title}. {loaf.verdict().advice}"</p>
+    }
+  </div>
+  if kitchen.open_loaf is some(loaf) {
+    <section
+      id="board"
+      class="board"
+      aria-label="Loaf"
+      tabindex="-1"
+      on.focusin={event.stop_propagation()}
+    >
+      <button class="small" on.click={put_away()}>"Close"</button>
+      <Picture key={kitchen.times_opened} loaf={loaf} pixels={1080}/>
+      <h2>{loaf.verdict().title}</h2>
+      <p>{loaf.verdict().advice}</p>
+      <dl class="figures">
+        <Figure label="Flour" value={loaf.flour.label}/>
+        <Figure label="Time since fed" value={mood.time_text(loaf.hours)}/>
+        <Figure label="Gas" value={loaf.gas().with_noun("unit", "units")}/>
+        <Figure label="Holes" value="{loaf.holes.size}"/>
+        <Figure label="Largest hole" value={loaf.largest_hole().with_noun("unit", "units")}/>
+      </dl>
+    </section>
+  }
+}
+
+// This is painted once, so it needs a key if its loaf can change.
+pub view Picture(loaf: Loaf, pixels: Int) {
+  <canvas
+    width={pixels}
+    height={(F64(pixels) * bread.height / bread.width).to_int_clamped()}
+    role="img"
+    aria-label="The loaf, cut open"
+    on.mount={bread.draw(element, loaf)}
+  ></canvas>
+}
