@@ -4,6 +4,7 @@ import ./board
 import ./controls
 import ./foam
 import ./gas { Gas }
+import ./notebook { Notebook }
 import ./readings
 import ./sound
 import ./stage { Stage }
@@ -27,6 +28,9 @@ claim never uses Starter.ferment except [Starter.step]
 claim never uses Starter.join_pockets except [Starter.step]
 claim never uses Starter.burst_skins except [Starter.step]
 claim never uses Starter.poke except [Starter.step]
+
+// Opening a loaf can't earn a deed.
+claim never uses Notebook.note_bake except [kitchen.bake]
 
 with sound.Speaker = sound.BrowserSpeaker {}
 

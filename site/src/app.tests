@@ -264,12 +264,12 @@ test "a prod on the first screen bounces back, and is ticked off" {
   set_time_limit(180s)
   tab = open_kitchen()
   tab.click("Pause")
-  expect tab.texts(css(".mischief h2 span")) == ["0 of 6"]
+  expect tab.texts(css(".mischief h2 span")) == ["0 of 8"]
   click_at(tab, 0.0, -150.0)
   wait(2s)
   expect shows_paste(tab, 0.0, -190.0)
   expect tab.texts(css(".done .deed")) == ["Bounce a finger off a young batch"]
-  expect tab.texts(css(".mischief h2 span")) == ["1 of 6"]
+  expect tab.texts(css(".mischief h2 span")) == ["1 of 8"]
 }
 
 test "each letter does what the keyboard's list says" {

@@ -146,3 +146,17 @@ test "in a window of any shape, an open loaf is in sight and leaves the controls
     }
   }
 }
+
+test "at ten hours the advice is to bake, and that earns a prize" {
+  set_time_limit(180s)
+  tab = open_kitchen()
+  skip(tab, 7)
+  expect tab.texts(css(".condition :is(h2, p)"))
+    == ["Lifting its lid", "It’s ripe, and has run out of jar. Bake it now."]
+  expect not is_ticked_off(tab, "Bake a prize loaf")
+  tab.click("Bake")
+  expect words(tab)[..4] == ["Prize loaf", "Ripe, and full of gas.", "White", "10h 00m"]
+  expect 12_900 <= units(tab, "Gas") <= 16_400
+  expect tab.texts(css(".done .deed")) == ["Let it lift its lid", "Bake a prize loaf"]
+  expect tab.texts(css(".mischief h2 span")) == ["2 of 8"]
+}

@@ -85,6 +85,7 @@ pub fn bake() {
   batch = copy @starter
   loaf = oven.bake(edit @starter, @next_flour) else return
   @discard = batch
+  @mischief.note_bake(loaf)
   open(loaf)
 }
 

@@ -3,12 +3,12 @@ import ./culture { Warmth }
 
 test "the words follow a batch through its day" {
   var starter = aged(0), moods = List<Mood>()
-  for hours in [1, 2, 3, 3, 4, 11] {
+  for hours in [1, 2, 3, 3, 1, 3, 11] {
     leave(edit starter, hours)
     moods.push(of(starter))
   }
 
-  expect moods == [:waking, :springy, :lively, :lifting, :fragile, :spent]
+  expect moods == [:waking, :springy, :lively, :lifting, :bulging, :fragile, :spent]
 }
 
 test "a lid that the hand has opened isn't being lifted by the paste" {

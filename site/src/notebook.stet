@@ -1,6 +1,7 @@
 // A list of mischief, which ticks itself off as the player gets up to it.
 import ./culture { Age }
 import ./jar
+import ./loaf { Loaf }
 import ./paste { tick }
 import ./probe { Tool }
 import ./starter { Starter, flat_depth }
@@ -12,6 +13,8 @@ pub table Deed | label: Str {
   lift         | "Let it lift its lid"
   spill        | "Let it creep down to the rubber band"
   cave_in      | "Cave in an old batch with a finger"
+  prize        | "Bake a prize loaf"
+  mouse_hole   | "Bake a mouse hole"
 }
 
 // A dent that's shallower than this is hard to see.
@@ -54,6 +57,9 @@ pub fn Notebook.watch(edit self, starter: Starter) {
     if @done.has(deed) and not (old @done).has(deed) { @dip is some(dip) and dip.deed() == deed }
   }
 
+  // Only a bake earns the deeds for loaves.
+  claim every deed in [Deed.prize, Deed.mouse_hole] { @done.has(deed) == (old @done).has(deed) }
+
   // A feed or a change of tool cancels a dip.
   claim if @dip is some(dip) { dip.tool == starter.hand.tool and not starter.is_being_fed() }
 
@@ -87,6 +93,21 @@ pub fn Notebook.watch(edit self, starter: Starter) {
   if edit @dip is some(dip) {
     dip.follow(starter)
     if dip.deed() is some(deed) { @done.add(deed) }
+  }
+}
+
+// Call this when a loaf is baked, and not when it's opened again.
+pub fn Notebook.note_bake(edit self, loaf: Loaf) {
+  claim every deed: Deed {
+    is_earned = (deed == :prize and loaf.verdict() == :prize)
+      or (deed == :mouse_hole and loaf.verdict() == :mouse_hole)
+    @done.has(deed) == ((old @done).has(deed) or is_earned)
+  }
+
+  match loaf.verdict() {
+    :prize => @done.add(:prize)
+    :mouse_hole => @done.add(:mouse_hole)
+    else => {}
   }
 }
 

@@ -1,6 +1,7 @@
 import ./batches { rest, stir_hard }
 import ./kitchen { under_way }
 import ./loaf { Verdict }
+import ./notebook { Deed, Notebook }
 import ./paste { tick }
 
 // The first screen's jar, left at the fast speed until this many hours since it was fed.
@@ -90,4 +91,17 @@ test "a bake does nothing during a pour, and one straight after it has hardly an
   rest(edit starter, 5)
   loaf = bake(edit starter, :white) else panic("no loaf")
   expect (loaf.flour, loaf.hours, loaf.verdict()) == (Flour.rye, 0.0, Verdict.brick)
+}
+
+test "a ripe batch earns a prize if it's left alone, and can be thumped into a mouse hole" {
+  set_time_limit(120s)
+  (thumps, deed) = each((0, Deed.prize), (6, Deed.mouse_hole))
+  var starter = left_until(10), notebook = Notebook()
+  for _ in 0..thumps {
+    starter.thump()
+    rest(edit starter, 40)
+  }
+
+  notebook.note_bake(bake(edit starter, :white) else panic("no loaf"))
+  expect notebook.done == Set.of([deed])
 }
