@@ -1,5 +1,7 @@
 // A baked loaf, and the verdict on it.
+import json { Json }
 import ./culture { Age, Flour }
+import ./paste { parcel_count }
 
 pub table Verdict | title: Str     | advice: Str {
   brick           | "Brick"        | "Hardly any gas went in."
@@ -10,16 +12,23 @@ pub table Verdict | title: Str     | advice: Str {
   dense           | "Dense loaf"   | "It needed more gas."
 }
 
+// No jar breaks these limits, since a whole feed is worth 40,000 units. They turn away a saved loaf
+// that has been damaged.
+pub type Holes = List<Int> where it.size <= parcel_count and it.all(units => 0 < units <= 1_000_000)
+pub type Hours = F64 where it >= 0.0
+
 // `flour`, `age` and `hours` are the batch's when it was baked. `holes` has the gas in each hole.
 // No other file can write these, and nothing here does, so a loaf never changes.
 pub type Loaf {
   pub readonly flour: Flour,
   pub readonly age: Age,
-  pub readonly hours: F64,
-  pub readonly holes: List<Int>,
+  pub readonly hours: Hours,
+  pub readonly holes: Holes,
 }
 
-pub fn Loaf.new(flour: Flour, age: Age, hours: F64, take holes: List<Int>) -> Loaf {
+pub Loaf is Json
+
+pub fn Loaf.new(flour: Flour, age: Age, hours: Hours, take holes: Holes) -> Loaf {
   Loaf { flour, age, hours, holes }
 }
 
