@@ -123,6 +123,13 @@ h2 span { font: 400 0.9rem var(--font-sans); font-variant-numeric: tabular-nums 
 .board .figures { margin: 0.4rem 0.8rem 0.6rem }
 .stage:has(.board) .hint { visibility: hidden }
 
+.loaves { display: grid; grid-template-columns: repeat(6, 1fr); gap: 0.2rem; height: 2.75rem; margin-top: 0.3rem }
+.loaves p { grid-column: 1 / -1; align-self: center }
+.loaves button { min-width: 0; min-height: 0; padding: 0; border-radius: 0.4rem; background: #2f5452 }
+.loaves button:hover { background: #3d6461 }
+.loaves canvas { display: block; width: 100%; height: 100%; object-fit: contain }
+.loaves .best { grid-column: 6; box-shadow: inset 0 0 0 2px #d6a040 }
+
 /* Where there's room for both, the jar moves over, so that the pour can be seen beside the loaf. */
 @container (min-width: 40rem) and (min-aspect-ratio: 1) {
   .board { right: 52%; left: 1rem }

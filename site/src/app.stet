@@ -89,6 +89,7 @@ view Page() {
       <readings.Condition/>
       <controls.Settings/>
       <readings.GasCount/>
+      <board.Loaves/>
       <readings.Mischief/>
       <Keys/>
     </div>

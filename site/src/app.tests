@@ -404,14 +404,19 @@ test "Feed keeps the focus through its pour, and does nothing until that's over"
 
 // These are read from the page, so that one that's added later is tested too.
 fn controls_of(tab: BrowserTab) -> List<Text> {
-  found = tab.texts(css("button, summary")).map(text => css("button, summary", text: text))
+  worded = "button:not(.loaves *), summary"
+  found = tab.texts(css(worded)).map(text => css(worded, text: text))
   expect found.size >= 17
-  found
+  found + List.filled_by(tab.count(css(".loaves button")), i => css(".loaves > :nth-child({i + 1})"))
 }
 
 test "every control keeps the focus when it's pressed, and when a feed begins under it" {
   set_time_limit(300s)
   tab = open_kitchen()
+
+  // This puts a loaf on the shelf.
+  tab.click("Bake")
+  tab.click("Close")
   for control in controls_of(tab) {
     tab.reload()
     tab.focus(control)
@@ -486,6 +491,9 @@ fn give(tab: BrowserTab, input: Input) {
 
 fn inputs_of(tab: BrowserTab) -> List<Input> {
   var inputs = controls_of(tab).map(control => Input.button(control))
+
+  // Bake or the shelf has left a loaf open.
+  inputs.push(:button("Close"))
   for command in commands { inputs.push(:key(command.keys)) }
   for key in ["left", "right", "up", "down", "space"] { inputs.push(:key(key)) }
 

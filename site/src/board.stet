@@ -1,5 +1,7 @@
-// The loaf that's open. It's no dialog, since the rest of the page goes on working round it.
+// The loaf that's open, and the shelf. An open loaf is no dialog, since the rest of the page goes
+// on working round it.
 import browser
+import json
 import ./kitchen
 import ./loaf { Loaf }
 import ./mood
@@ -42,7 +44,7 @@ pub view Board() {
       on.focusin={event.stop_propagation()}
     >
       <button class="small" on.click={put_away()}>"Close"</button>
-      <Picture key={kitchen.times_opened} loaf={loaf} pixels={1080}/>
+      <Picture loaf={loaf} pixels={1080}/>
       <h2>{loaf.verdict().title}</h2>
       <p>{loaf.verdict().advice}</p>
       <dl class="figures">
@@ -56,9 +58,38 @@ pub view Board() {
   }
 }
 
-// This is painted once, so it needs a key if its loaf can change.
-pub view Picture(loaf: Loaf, pixels: Int) {
+pub view Loaves() {
+  <section class="shelf" aria-label="Shelf">
+    <h2>
+      "Shelf" if kitchen.loaves.best is not none { <span>"Best"</span> }
+    </h2>
+    <div class="loaves">
+      // Keyed by place, a button keeps the focus when a new loaf moves the others along.
+      for i, loaf in kitchen.loaves.recent key i {
+        <Shelved class="plain recent" label="Loaf {i + 1}" loaf={loaf}/>
+      }
+      if kitchen.loaves.best is some(loaf) {
+        <Shelved class="plain best" label="Best" loaf={loaf}/>
+      }
+      if kitchen.loaves.recent.is_empty() { <p class="caption">"Nothing baked yet."</p> }
+    </div>
+    if kitchen.is_shelf_unsaved {
+      <p class="caption">"This browser wouldn’t save the shelf."</p>
+    }
+  </section>
+}
+
+view Shelved(label: Str, loaf: Loaf, ...button) {
+  name = "{label}: {loaf.verdict().title}, {loaf.gas().with_noun("unit", "units")}"
+  <button aria-label={name} title={name} on.click={kitchen.open(loaf)} ...>
+    <Picture loaf={loaf} pixels={162}/>
+  </button>
+}
+
+view Picture(loaf: Loaf, pixels: Int) {
+  // The canvas is painted just once, so another loaf gets a new one.
   <canvas
+    key={json.encode(loaf)}
     width={pixels}
     height={(F64(pixels) * bread.height / bread.width).to_int_clamped()}
     role="img"

@@ -1,4 +1,9 @@
-import test_tabs { BrowserTab, css, role, wait }
+import json
+import test_tabs { BrowserTab, TestColor, css, open_tab, wait }
+import ./culture { Flour }
+import ./point { Point }
+import ./shelf { Shelf }
+import ./slice
 import ./app {
   click_at, figure, finish_pouring, gas_made, is_all_counted, is_ticked_off, number, open_kitchen,
   skip, stir,
@@ -6,10 +11,10 @@ import ./app {
 
 with test_tabs
 
-pub fn is_open(tab: BrowserTab) -> Bool { tab.count(css(".board")) == 1 }
+fn is_open(tab: BrowserTab) -> Bool { tab.count(css(".board")) == 1 }
 
 // The verdict, its advice and the five figures.
-pub fn words(tab: BrowserTab) -> List<Text> { tab.texts(css(".board :is(h2, p, dd)")) }
+fn words(tab: BrowserTab) -> List<Text> { tab.texts(css(".board :is(h2, p, dd)")) }
 
 fn units(tab: BrowserTab, label: Str) -> Int {
   figure(tab, label).replace(",", "").replace(" units", "").to_int() else panic("not a number")
@@ -139,7 +144,7 @@ test "in a window of any shape, an open loaf is in sight and leaves the controls
       expect board.x >= 0.0 and board.x + board.width <= stage.width and board.y >= stage.y
       expect not tab.bounding_boxes(css(".tools button")).any(box => box.overlaps(board))
       expect not tab.overflows_horizontally(css("html, .board, .board .figures div"))
-      expect tab.bounding_box(role(:img, "The loaf, cut open")).height >= 80.0
+      expect tab.bounding_box(css(".board canvas")).height >= 80.0
 
       // These steps fail if anything else is in the way.
       for label in ["Sound", "Close"] { tab.hover(label) }
@@ -159,4 +164,135 @@ test "at ten hours the advice is to bake, and that earns a prize" {
   expect 12_900 <= units(tab, "Gas") <= 16_400
   expect tab.texts(css(".done .deed")) == ["Let it lift its lid", "Bake a prize loaf"]
   expect tab.texts(css(".mischief h2 span")) == ["2 of 8"]
+}
+
+// What a screen reader calls each loaf on the shelf.
+fn shelved(tab: BrowserTab) -> List<Text> {
+  List.filled_by(tab.count(css(".loaves button")), i => {
+    tab.name_of(css(".loaves > :nth-child({i + 1})"))
+  })
+}
+
+// The color of a loaf's picture at a point of its slice, if the picture fills its canvas's width.
+fn color_in(tab: BrowserTab, point: Point, canvas: Str = ".board canvas") -> TestColor {
+  box = tab.bounding_box(css(canvas))
+  at = bread.origin + point
+  tab.color_at(css(canvas), at.x * box.width / bread.width, at.y * box.height / bread.height)
+}
+
+fn picture(tab: BrowserTab, canvas: Str = ".board canvas") -> List<TestColor> {
+  List.filled_by(60, i => {
+    color_in(tab, Point(F64(i % 10) * 36.0 - 160.0, F64(i / 10) * -40.0 - 10.0), canvas: canvas)
+  })
+}
+
+test "the best outlasts five bricks and a reload, and opens as it was without earning a deed" {
+  set_time_limit(300s)
+  tab = open_kitchen()
+  skip(tab, 7)
+  tab.click("Bake")
+  (shown, seen, small) = (words(tab), picture(tab), picture(tab, canvas: ".recent canvas"))
+  var expected: List<Text> = ["Best: Prize loaf, {shown[4]}"]
+  for place in reverse 1..=5 {
+    finish_pouring(tab)
+    tab.click("Bake")
+    expected.insert(0, "Loaf {place}: Brick, {words(tab)[4]}")
+  }
+
+  expect shelved(tab) == expected and picture(tab) != seen
+  expect picture(tab, canvas: ".recent:first-child canvas") != small
+  tab.reload()
+  expect shelved(tab) == expected and not is_open(tab) and figure(tab, "Since fed") == "3h 00m"
+  expect picture(tab, canvas: ".best canvas") == small
+  tab.click(css(".best"))
+  wait(1s)
+  expect words(tab) == shown and picture(tab) == seen and figure(tab, "Since fed") == "3h 00m"
+  expect announced(tab) == ["Prize loaf. Ripe, and full of gas."]
+  expect tab.texts(css(".mischief h2 span")) == ["0 of 8"]
+}
+
+fn stock(tab: BrowserTab, loaves: [Loaf]) {
+  var stocked = Shelf()
+  for loaf in loaves { stocked.add(loaf) }
+  tab.store(:local, "shelf", json.encode(stocked))
+}
+
+test "a loaf's figures and holes are shown as they were saved, in its own flour's color" {
+  set_time_limit(180s)
+  tab = open_kitchen()
+  loaves = Flour.all.map(flour => Loaf(flour, :lively, 6.5, [900, 4000, 1, 2100, 1200]))
+  stock(tab, loaves)
+  var brightness = 256
+  for i, loaf in loaves {
+    tab.click(css(".recent:nth-child({3 - i})"))
+    expect words(tab)[..2] == ["Mouse hole", "Somebody has been bothering this one."]
+    expect words(tab)[2..] == [loaf.flour.label, "6h 30m", "8,201 units", "5", "4,000 units"]
+
+    // No hole comes this near the crust.
+    crumb = color_in(tab, Point(0.0, -2.0)).g
+    expect crumb < brightness - 15
+    brightness = crumb
+    for hole in slice.of(loaf).holes[..4] {
+      (one, other) = (hole[0], hole[hole.size / 2])
+      expect color_in(tab, (one + other) / 2.0).g < crumb - 20
+    }
+  }
+
+  expect tab.texts(css(".mischief h2 span")) == ["0 of 8"]
+}
+
+test "on a phone, a tap on the shelf shows its loaf, Close comes back, and no gas moves" {
+  set_time_limit(180s)
+  tab = open_kitchen(has_touch: true)
+  tab.resize(320, 568)
+  stock(tab, List.filled(5, Loaf(:rye, :ripe, 8.0, List.filled(30, 500))))
+  tab.tap("Pause")
+  count = tab.texts(css(".gas :is(span, dd)"))
+  expect not tab.overflows_horizontally(css("html, .loaves"))
+  tab.tap(css(".best"))
+  wait(1s)
+  board = tab.bounding_box(css(".board"))
+  expect board.y >= 0.0 and board.y + board.height <= 568.0
+  expect tab.texts(css(".gas :is(span, dd)")) == count
+  tab.tap("Close")
+  wait(1s)
+  expect tab.is_focused(css(".best")) and 0.0 <= tab.bounding_box(css(".best")).y <= 524.0
+  expect not is_open(tab) and tab.texts(css(".gas :is(span, dd)")) == count
+}
+
+test "a shelf that can't be read starts empty, and is saved again at the next bake" {
+  set_time_limit(180s)
+  tab = open_kitchen()
+  damaged = `{"recent":[{"flour":"rye","age":"ripe","hours":1,"holes":[-5]}]}`
+  tab.store(:local, "shelf", each("not a shelf", damaged))
+  tab.reload()
+  expect shelved(tab) == [] and tab.is_visible("Nothing baked yet.")
+  tab.click("Bake")
+  gas = words(tab)[4]
+  tab.reload()
+  expect shelved(tab) == ["Loaf 1: Brick, {gas}"]
+}
+
+test "baking still works if the shelf can't be saved" {
+  set_time_limit(180s)
+  tab = open_kitchen()
+  tab.set_storage_full(true)
+  for count in 1..=2 {
+    finish_pouring(tab)
+    tab.click("Bake")
+    expect words(tab)[0] == "Brick" and shelved(tab).size == count
+  }
+
+  expect tab.is_visible("This browser wouldn’t save the shelf.")
+}
+
+test "two tabs fill one shelf, and neither changes the other's open loaf" {
+  set_time_limit(180s)
+  (first, second) = (open_kitchen(), open_tab("/"))
+  first.click("Bake")
+  shown = words(first)
+  second.click("Bake")
+  wait(100ms)
+  expect shelved(first) == ["Loaf 1: Brick, {words(second)[4]}", "Loaf 2: Brick, {shown[4]}"]
+  expect shelved(second) == shelved(first) and words(first) == shown
 }

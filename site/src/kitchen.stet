@@ -1,4 +1,5 @@
 // The page's state, and everything that the player can do to it.
+import storage
 import ./culture { Flour, Warmth }
 import ./loaf { Loaf }
 import ./notebook { Notebook }
@@ -7,6 +8,7 @@ import ./paste { tick }
 import ./point { Point }
 import ./probe { Tool }
 import ./puffs { Puff }
+import ./shelf { Shelf }
 import ./smears { Smears }
 import ./sound
 import ./starter { Starter }
@@ -26,6 +28,12 @@ pub var breaths: List<Puff> = []
 
 // The batch as it was before the latest feed, which fades from the picture as it's thrown away.
 pub var discard: Starter? = none
+
+// The page says for itself when this can't be saved, since the usual notice would cover the
+// controls.
+live saved = storage.slot("shelf", Shelf(), shows_notice: false)
+pub live loaves = @saved.value
+pub live is_shelf_unsaved = @saved.has_failed
 
 // No hours pass while a loaf is open. The count tells one opening from the next.
 pub var open_loaf: Loaf? = none
@@ -86,6 +94,7 @@ pub fn bake() {
   loaf = oven.bake(edit @starter, @next_flour) else return
   @discard = batch
   @mischief.note_bake(loaf)
+  @saved.change(it => it.add(loaf))
   open(loaf)
 }
 
