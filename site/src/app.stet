@@ -29,7 +29,7 @@ claim never uses Starter.join_pockets except [Starter.step]
 claim never uses Starter.burst_skins except [Starter.step]
 claim never uses Starter.poke except [Starter.step]
 
-// Opening a loaf can't earn a deed.
+// Only a bake earns the deeds for loaves.
 claim never uses Notebook.note_bake except [kitchen.bake]
 
 with sound.Speaker = sound.BrowserSpeaker {}

@@ -407,7 +407,8 @@ fn controls_of(tab: BrowserTab) -> List<Text> {
   worded = "button:not(.loaves *), summary"
   found = tab.texts(css(worded)).map(text => css(worded, text: text))
   expect found.size >= 17
-  found + List.filled_by(tab.count(css(".loaves button")), i => css(".loaves > :nth-child({i + 1})"))
+  found
+    + List.filled_by(tab.count(css(".loaves button")), i => css(".loaves > :nth-child({i + 1})"))
 }
 
 test "every control keeps the focus when it's pressed, and when a feed begins under it" {

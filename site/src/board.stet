@@ -7,6 +7,7 @@ import ./loaf { Loaf }
 import ./mood
 import ./picture/bread
 import ./readings { Figure }
+import ./starter { Starter }
 
 // What last had the focus, outside the open loaf.
 var place: HTMLElement? = none
@@ -14,6 +15,10 @@ var place: HTMLElement? = none
 pub fn note_the_focus() { @place = document.active_element?.as<HTMLElement>() }
 
 pub fn put_away() {
+  // Only a tick or a feed moves gas, so this can't.
+  claim never uses Starter.step
+  claim never uses Starter.feed
+
   if kitchen.open_loaf is none { return }
   kitchen.close_loaf()
   if @place is some(element) { element.focus() }
@@ -66,10 +71,10 @@ pub view Loaves() {
     <div class="loaves">
       // Keyed by place, a button keeps the focus when a new loaf moves the others along.
       for i, loaf in kitchen.loaves.recent key i {
-        <Shelved class="plain recent" label="Loaf {i + 1}" loaf={loaf}/>
+        <Shelved kind="recent" label="Loaf {i + 1}" loaf={loaf}/>
       }
       if kitchen.loaves.best is some(loaf) {
-        <Shelved class="plain best" label="Best" loaf={loaf}/>
+        <Shelved kind="best" label="Best" loaf={loaf}/>
       }
       if kitchen.loaves.recent.is_empty() { <p class="caption">"Nothing baked yet."</p> }
     </div>
@@ -79,9 +84,14 @@ pub view Loaves() {
   </section>
 }
 
-view Shelved(label: Str, loaf: Loaf, ...button) {
+view Shelved(kind: Literal, label: Str, loaf: Loaf) {
+  // Opening a loaf moves no gas.
+  claim never uses Starter.step
+  claim never uses Starter.feed
+
   name = "{label}: {loaf.verdict().title}, {loaf.gas().with_noun("unit", "units")}"
-  <button aria-label={name} title={name} on.click={kitchen.open(loaf)} ...>
+
+  <button class="plain {kind}" aria-label={name} title={name} on.click={kitchen.open(loaf)}>
     <Picture loaf={loaf} pixels={162}/>
   </button>
 }

@@ -8,6 +8,7 @@ import ./paste { tick }
 import ./point { Point }
 import ./probe { Tool }
 import ./puffs { Puff }
+import ./rules
 import ./shelf { Shelf }
 import ./smears { Smears }
 import ./sound
@@ -84,26 +85,42 @@ pub fn set_warmth(chosen: Warmth) { @starter.warmth = chosen }
 pub fn choose_flour(chosen: Flour) { @next_flour = chosen }
 
 pub fn feed() {
+  claim identical(@starter, rules.fed(old @starter, @next_flour))
+
   if @starter.is_being_fed() { return }
   @discard = @starter
   @starter.feed(@next_flour)
 }
 
 pub fn bake() {
-  batch = copy @starter
-  loaf = oven.bake(edit @starter, @next_flour) else return
-  @discard = batch
+  loaf = feed_and_bake() else return
   @mischief.note_bake(loaf)
   @saved.change(it => it.add(loaf))
   open(loaf)
 }
 
+// This is apart from the saving, since a proof can't follow a var past that.
+fn feed_and_bake() -> Loaf? {
+  claim identical(@starter, rules.fed(old @starter, @next_flour))
+
+  batch = copy @starter
+  loaf = try oven.bake(edit @starter, @next_flour)
+  @discard = batch
+  loaf
+}
+
 pub fn open(loaf: Loaf) {
+  claim identical(@starter, old @starter) and identical(@mischief, old @mischief)
+
   @open_loaf = loaf
   @times_opened += 1
 }
 
-pub fn close_loaf() { @open_loaf = none }
+pub fn close_loaf() {
+  claim identical(@starter, old @starter)
+
+  @open_loaf = none
+}
 
 pub fn pick_up(tool: Tool) { @starter.hand.tool = tool }
 pub fn thump() { @starter.thump() }
