@@ -2,7 +2,7 @@
 
 Bakers are told to leave their starter alone. Here is one that you can bother.
 
-Yeast fills a jar of flour paste with gas. Pockets swell, press on each other and join. A young batch springs back from a finger, a lively one lifts its lid and creeps down the glass, and an old one caves in with a sigh.
+Yeast fills a jar of flour paste with gas. Pockets swell, press on each other and join. A young batch springs back from a finger, a lively one lifts its lid and creeps down the glass, and an old one caves in with a sigh. Bake it, and see what your bothering did to the crumb.
 
     stet run --watch    # serves the page, and prints its address
     stet test           # the page's own tests need Chromium
@@ -15,7 +15,7 @@ It's written in Stet, whose pages are experimental. It has only been tried in Ch
 - **Prod:** press on the jar. Hold and drag to push further.
 - **Stir:** take the spoon, and drag it round the jar.
 - **Thump:** press the button, or the counter. Quick thumps each throw the paste less far, so drumming can't empty the jar.
-- **Feed:** swap most of the batch for fresh paste. Coarser flour works faster, and has weaker walls. Fresh paste lies about level within five seconds of the pour, and any flour springs back while it's young.
+- **Feed:** swap most of the batch for fresh paste. Coarser flour works faster, and has weaker walls. Fresh paste lies about level once it's poured, and any flour springs back while it's young.
 - **Bake:** a feed whose discard goes to the oven. During a pour, Feed and Bake are unavailable, but keep the focus.
 - **The shelf** has the last five loaves, newest first, and the best. Press one to open it.
 - **Hours** sets how fast the yeast lives. Pausing stops only the yeast, so you can poke at leisure.
@@ -38,10 +38,10 @@ All of the discard is baked, including paste above the rim, except for spills, w
 | Dense loaf | Otherwise |
 
 - While a batch is ripe and lifting its lid, the advice is to bake it now.
-- More gas makes a loaf taller, though a pancake slumps, and the batch's own flour colors the crumb. Every hole is drawn inside the crust, overlapping no other, with an area in proportion to its gas.
-- While a loaf is open no hours pass, but the pour goes on and the controls work. Close or Escape puts it away, and the keyboard keeps its place.
+- More gas makes a loaf taller, though a pancake slumps, and the batch's own flour colors the crumb. Every hole is drawn inside the crust, overlapping no other, with an area in proportion to its gas. Where a hole lies has nothing to do with where its pocket was.
+- While a loaf is open no hours pass, but the pour goes on and the controls work. It sits beside the jar in a wide window, and covers the jar in a narrow one. Opening it leaves the focus where it was, and Close or Escape gives the focus back to whatever last had it outside the loaf.
 - The best is the Prize loaf with the most gas, or the earlier on a tie, however long ago it was baked.
-- If the saved shelf can't be read, it starts empty. If it can't be saved, baking still works.
+- If the saved shelf can't be read, it starts empty. If it can't be saved, the page says so, baking still works, and the new loaves last until a reload. Tabs share one shelf.
 - Baking a Prize loaf or a Mouse hole is ticked off as mischief, and opening one never is. A bake cancels a stir or a prod, as a feed does.
 
 ## The rules, and what's proved
@@ -64,6 +64,14 @@ In the yeast's turn, pockets take in dissolved gas and leak some back. It's prov
 
 **A thump is scored by the walls that fail while the jar shakes,** which is for 0.4 seconds. It's proved that it takes a count of 30, and that the count gains nothing while a finger or a spoon is pushed into the paste. The counting is otherwise only tested, including that it skips the tick in which the hand lets go. Walls that the yeast would have broken in that moment anyway may still count, and so may those that go as the paste settles after a stir.
 
+**A loaf's holes are exactly the pockets that were baked.** It's proved that they're the pockets that the feed emptied, less the spills, one for one and unit for unit, that their gas has left the jar and is counted as escaped, and that the loaf has the old batch's flour, age and hours. Nothing has a way to change a loaf afterwards, and it's proved that the shelf moves loaves along unchanged. That a saved loaf reads back the same, and that the page shows and draws it truly, are only tested.
+
+**Bake leaves the jar and its count exactly as Feed would have.** That's proved of the step that bakes, and so is that it gives a loaf just when there's no pour. That the button and the key take that step and do nothing else to the jar is only tested.
+
+**Opening or closing a loaf moves no gas.** It's proved that neither changes the jar, and the compiler checks that the shelf's buttons and putting a loaf away never run a tick or a feed. That no hours pass meanwhile is only tested.
+
+**The verdict, the shelf and the deeds for loaves.** It's proved that the verdict is just the one in the table above, given the batch's age, and that adding a loaf keeps the newest five in order, and makes it the best just when it's a Prize loaf with more gas than the last best. It's also proved that noting a bake ticks off just its loaf's deed, and that no tick or opening does. When a batch is ripe, that each bake is noted and shelved, and the saving are only tested.
+
 **A cool kitchen may keep a batch in its jar,** even one that's called lively. So while the kitchen is Cool and the title is "Lively", the advice says that it's sluggish, and to try a warmer kitchen. That's only tested.
 
 ## What's only tested
@@ -71,11 +79,13 @@ In the yeast's turn, pockets take in dissolved gas and leak some back. It's prov
 - The geometry and the amounts that feed the rules. A referee works out the walls, the air and the tool's reach with its own code, and expects the exact gas in every pocket after each tick, given the yeast's turn. It checks that turn to within a few units. It watches prodding, stirring, thumping, random play and jars that are left alone. It has its own copy of the figures, so a retuned wall, skin, tool or leak has to be changed there too.
 - What feeds the score. A scorer with its own code follows random play at each speed, and expects the exact count for a stir and a thump after each tick. That the page scores every tick is only tested too.
 - That a young batch springs back, and an old one caves in, with each of the three flours. Five seconds after a click, a young batch usually keeps about an eighth of its dent, and seldom over a quarter. A finger that's held down can leave about a third.
+- That a pour lies level. Five seconds later, the surface's highest and lowest points usually differ by a tenth of the depth at the rubber band, and the tests allow a quarter. At Race five hours have passed by then, and the swelling pockets take about one jar in four past that.
+- The layout of a loaf's holes, which is checked from their corners by separate code, for real loaves, random ones and extremes.
 - Lifting the lid and spilling, with each flour in a mild kitchen, and that no quickly repeated move empties the jar. All of the motion is tried on a few fixed seeds, and the size of a cave-in varies from jar to jar.
 - The yeast, the page's words and figures, the rest of the list of mischief, and the shapes of the pockets.
 - The pointer, touch and the keyboard, including gestures that are interrupted, and that the controls fit windows from 320 pixels wide.
 
-Tests read only a few pixels of the picture. They run the sounds, and see the page ask to resume them, but nobody has listened to them. The physics is tuned to be fun, and isn't a guide to baking.
+Tests read only a few pixels of the pictures. They run the sounds, and see the page ask to resume them, but nobody has listened to them. They see the verdict put in a status region, but no screen reader has been tried. The physics is tuned to be fun, and isn't a guide to baking.
 
 ## The code
 
@@ -87,7 +97,8 @@ The paste is 850 soft, sticky discs, tied by strands of gluten. Any of them can 
 | What judges them | rules, for the claims, and referee.tests, geometry.tests and scorer.tests |
 | The yeast | culture, foam |
 | The physics | parcel, strands, paste, lid, hand, jar, air |
-| What's shown | outline, crumb, smears, puffs, mood, notebook, camera |
-| The page | kitchen (its state), app, stage, controls, readings, sound, picture/ |
+| Baking | oven, loaf, shelf |
+| What's shown | outline, crumb, slice, smears, puffs, mood, notebook, camera |
+| The page | kitchen (its state), app, stage, controls, readings, board, sound, picture/ |
 
-The page uses Stet's look, icons and shortcuts. It leaves extra/gestures, which is for panning and zooming and holds back a drag until it can't be a tap, where a finger has to act at once. It leaves toasts too, since a ticked-off deed should stay in its list, and not cover the controls.
+The page uses Stet's look, icons and shortcuts. It leaves extra/gestures, which is for panning and zooming and holds back a drag until it can't be a tap, where a finger has to act at once. It leaves toasts too, since a ticked-off deed should stay in its list, and not cover the controls. It leaves the dialog, which is modal, where the controls have to work while a loaf is open.

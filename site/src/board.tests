@@ -44,6 +44,7 @@ test "a bake at once is a brick of the old flour, and neither B nor F works duri
   expect words(tab) == shown
     and figure(tab, "Gluten") == "65%"
     and number(tab, "Escaped") == escaped
+  expect shelved(tab) == ["Loaf 1: Brick, {shown[4]}"]
 
   tab.press("b")
   expect words(tab)[..4] == ["Brick", "Hardly any gas went in.", "Rye", "0h 00m"]
