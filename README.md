@@ -15,7 +15,7 @@ It's written in Stet, whose pages are experimental. It has only been tried in Ch
 - **Prod:** press on the jar. Hold and drag to push further.
 - **Stir:** take the spoon, and drag it round the jar.
 - **Thump:** press the button, or the counter. Quick thumps each throw the paste less far, so drumming can't empty the jar.
-- **Feed:** swap most of the batch for fresh paste. Coarser flour works faster, and has weaker walls. Fresh paste lies about level once it's poured, and any flour springs back while it's young.
+- **Feed:** swap most of the batch for fresh paste, and knock back the rest. Coarser flour works faster, and has weaker walls, but any flour springs back while it's young.
 - **Bake:** a feed whose discard goes to the oven. During a pour, Feed and Bake are unavailable, but keep the focus.
 - **The shelf** has the last five loaves, newest first, and the best. Press one to open it.
 - **Hours** sets how fast the yeast lives. Pausing stops only the yeast, so you can poke at leisure.
@@ -24,9 +24,18 @@ It's written in Stet, whose pages are experimental. It has only been tried in Ch
 
 The keys are P, S, T, F and B, and Escape closes a loaf. With the focus on the jar, the arrows move your hand and Space pushes it in. Only the shelf is saved, so a reload brings a new jar, count and list of mischief.
 
+## Feeding
+
+Feed and Bake both knock back the paste that stays in the jar, so no pocket outlasts a feed.
+
+- At the press, every pocket is emptied, whatever its size, and its gas counts as escaped. Pockets and Trapped read 0 until hours pass again.
+- The picture shows those pockets shrinking away over the first second and a half of the pour, small and large alike.
+- Once the pour has settled, the paste lies about level at the rubber band, until rising makes it uneven again.
+- Knocking back breaks no walls, and earns no mischief.
+
 ## Loaves
 
-All of the discard is baked, including paste above the rim, except for spills, which are outside the glass and below the rim. Each pocket in it becomes one hole with the same gas, which counts as escaped. Dissolved gas makes no hole. The verdict is the first that fits:
+All of the discard is baked, including paste above the rim, except for spills, which are outside the glass and below the rim. Each pocket in it becomes one hole with the same gas, which counts as escaped. Dissolved gas makes no hole, and nor does the gas that's knocked out of the paste that stays. The verdict is the first that fits:
 
 | Verdict | When |
 |-|-|
