@@ -32,6 +32,7 @@ Feed and Bake both knock back the paste that stays in the jar, so no pocket outl
 - The picture shows those pockets shrinking away over the first second and a half of the pour, small and large alike.
 - Once the pour has settled, the paste lies about level at the rubber band, until rising makes it uneven again.
 - Knocking back breaks no walls, and earns no mischief.
+- Rye leaks the most, so from flat it takes a warm kitchen to lift its lid. In a mild one it stops at about 2.2×.
 
 ## Loaves
 

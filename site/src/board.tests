@@ -50,12 +50,12 @@ test "a bake at once is a brick of the old flour, and neither B nor F works duri
   expect words(tab)[..4] == ["Brick", "Hardly any gas went in.", "Rye", "0h 00m"]
 }
 
-test "the count falls by just what's in the loaf" {
+test "a bake empties every pocket, and only the discard's are in the loaf" {
   set_time_limit(180s)
   tab = open_kitchen()
-  (hours, title, advice) = each(
-    (5, "Dense loaf", "It needed more gas."),
-    (7, "Good loaf", "A prize takes a ripe batch and 12,000 units."),
+  (hours, title, advice, least, most) = each(
+    (5, "Dense loaf", "It needed more gas.", 5600, 6600),
+    (7, "Good loaf", "A prize takes a ripe batch and 12,000 units.", 9900, 11_600),
   )
 
   skip(tab, hours - 3)
@@ -64,7 +64,8 @@ test "the count falls by just what's in the loaf" {
   tab.press("b")
   fall = List.filled_by(4, i => before[i] - number(tab, labels[i]))
   expect words(tab)[..4] == [title, advice, "White", "{hours}h 00m"]
-  expect fall[0] == units(tab, "Gas") and fall[1] == units(tab, "Holes")
+  expect fall[..2] == before[..2]
+  expect least <= units(tab, "Gas") <= most < fall[0] and units(tab, "Holes") < fall[1]
   expect -fall[3] == fall[0] + fall[2] and gas_made(tab) == made and is_all_counted(tab)
 }
 

@@ -11,9 +11,11 @@ pub fn bake(edit starter: Starter, flour: Flour) -> Loaf? {
   claim identical(starter, rules.fed(old starter, flour))
   claim (result is none) == old starter.is_being_fed()
 
-  // The holes are the pockets that left the jar, apart from spills, one for one and unit for unit.
+  // The holes are the discard's pockets, apart from spills, one for one and unit for unit. So the
+  // gas that's knocked out of the paste that stays makes no hole.
   claim if result is some(loaf) {
-    loaf.holes == rules.baked_pockets(old starter, starter, starter.gas.pockets.size)
+    discard = (old starter).paste.discard()
+    loaf.holes == rules.baked_pockets(old starter, discard, starter.gas.pockets.size)
   }
 
   // No gas is both in the loaf and still in the jar, and all that's in the loaf has escaped.
@@ -30,17 +32,17 @@ pub fn bake(edit starter: Starter, flour: Flour) -> Loaf? {
   }
 
   if starter.is_being_fed() { return none }
-  batch = copy starter
+  batch = starter.culture
+  loaf = Loaf(batch.flour, batch.age(), batch.hours, holes_of(starter))
   starter.feed(flour)
-  holes = holes_of(batch, starter.gas.pockets)
-  Loaf(batch.culture.flour, batch.culture.age(), batch.culture.hours, holes)
+  loaf
 }
 
-// `kept` has the gas that the feed left in each of the batch's pockets.
-fn holes_of(batch: Starter, kept: [Int]) -> List<Int> {
+fn holes_of(batch: Starter) -> List<Int> {
+  discard = batch.paste.discard()
   var holes = List<Int>()
   for pocket, units in batch.gas.pockets {
-    if units > 0 and kept[pocket] == 0 and not jar.is_spilled(batch.paste.parcels[pocket].at) {
+    if units > 0 and discard.has(pocket) and not jar.is_spilled(batch.paste.parcels[pocket].at) {
       holes.push(units)
     }
   }

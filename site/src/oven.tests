@@ -11,16 +11,23 @@ fn left_until(hours: Int, seed: Int = 1) -> Starter {
   starter
 }
 
-// The gas in each pocket that a bake threw away, by where it was.
-data Discard { inside: List<Int> = [], above: List<Int> = [], spilled: List<Int> = [] }
+// The gas in each pocket that a bake threw away, by where it was, and in each that it knocked back.
+data Discard {
+  inside: List<Int> = [],
+  above: List<Int> = [],
+  spilled: List<Int> = [],
+  knocked_back: List<Int> = [],
+}
 
 // This goes by which parcels were moved, and not by the count of gas.
 fn discard_between(before: Starter, after: Starter) -> Discard {
   var discard = Discard {}
   for pocket, units in before.gas.pockets {
     at = before.paste.parcels[pocket].at
-    if units == 0 or after.paste.parcels[pocket].at == at { continue }
-    if at.y <= -372.0 {
+    if units == 0 { continue }
+    if after.paste.parcels[pocket].at == at {
+      discard.knocked_back.push(units)
+    } else if at.y <= -372.0 {
       discard.above.push(units)
     } else if at.x.abs() >= 155.0 {
       discard.spilled.push(units)
@@ -60,9 +67,11 @@ test "a batch that's left alone bakes into the loaf for its hour, and the count 
   if hours == 14 { expect not discard.spilled.is_empty() }
 
   (was, now) = (before.gas, starter.gas)
-  gone = loaf.gas() + discard.spilled.sum()
+  unbaked = discard.spilled + discard.knocked_back
+  gone = loaf.gas() + unbaked.sum()
+  expect not discard.knocked_back.is_empty() and now.trapped() == 0
   expect was.trapped() - now.trapped() == gone and now.made == was.made
-  expect was.pocket_count() - now.pocket_count() == loaf.holes.size + discard.spilled.size
+  expect was.pocket_count() - now.pocket_count() == loaf.holes.size + unbaked.size
   expect now.escaped - was.escaped == gone + was.dissolved - now.dissolved
 }
 
@@ -81,7 +90,7 @@ test "a ripe batch that's stirred hard is a brick of a few hundred units" {
   expect 200 < gas / 3 < 700
 }
 
-test "a bake does nothing during a pour, and one straight after it has hardly any gas" {
+test "a bake does nothing during a pour, and one straight after it has no holes" {
   var starter = under_way(1)
   starter.feed(:rye)
   rest(edit starter, 200)
@@ -91,6 +100,7 @@ test "a bake does nothing during a pour, and one straight after it has hardly an
   rest(edit starter, 5)
   loaf = bake(edit starter, :white) else panic("no loaf")
   expect (loaf.flour, loaf.hours, loaf.verdict()) == (Flour.rye, 0.0, Verdict.brick)
+  expect loaf.holes.is_empty()
 }
 
 test "a ripe batch earns a prize if it's left alone, and can be thumped into a mouse hole" {

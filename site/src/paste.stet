@@ -85,21 +85,24 @@ fn Paste.deaden(edit self, freshness: F64) {
 // How many parcels have gone over the rim and down the outside.
 pub fn Paste.spilled(self) -> Int { @parcels.count(parcel => jar.is_spilled(parcel.at)) }
 
-// Scoops out everything but the bottom of the jar, spills and all, and lines up the same number of
-// fresh parcels overhead to pour in. It returns whether each parcel was replaced.
-pub fn Paste.refresh(edit self, edit rng: Rng) -> List<Bool> {
+// The parcels that a feed throws away, which are all but the bottom of the jar, spills included.
+pub fn Paste.discard(self) -> List<Int> {
   order = List
     .filled_by(@parcels.size, i => i)
     .sorted_by(i => (not jar.holds(@parcels[i].at), -@parcels[i].at.y))
+  order[parcels_kept..]
+}
+
+// Scoops out the discard, and lines up the same number of fresh parcels overhead to pour in.
+pub fn Paste.refresh(edit self, edit rng: Rng) {
   var is_replaced = List.filled(@parcels.size, false)
-  for place, i in order[parcels_kept..] {
+  for place, i in @discard() {
     is_replaced[i] = true
     at = in_stream(place) + rng.float()
     @parcels[i] = Parcel { at, velocity: Point(0.0, 300.0), is_runny: true }
   }
 
   @strands.retain(strand => not is_replaced[strand.first] and not is_replaced[strand.second])
-  is_replaced
 }
 
 // The stream is seven parcels wide, and wavers as if it were poured by hand.

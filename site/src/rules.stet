@@ -70,14 +70,14 @@ pub fn fed(starter: Starter, flour: Flour) -> Starter {
   after
 }
 
-// The gas in each of the first `count` pockets that a feed took out of the jar. That leaves out
+// The gas in each of the first `count` pockets that's in the discard. That leaves out
 // spills, which are past the middle of the glass and below the rim.
-pub spec fn baked_pockets(before: Starter, after: Starter, count: Int) -> [Int] {
+pub spec fn baked_pockets(before: Starter, discard: [Int], count: Int) -> [Int] {
   if count <= 0 { return [] }
-  earlier = baked_pockets(before, after, count - 1)
+  earlier = baked_pockets(before, discard, count - 1)
   parcel = before.paste.parcels.get(count - 1) else return earlier
   units = before.gas.pockets.get(count - 1) else return earlier
   is_spill = parcel.at.y > -372.0 and not (parcel.at.x.abs() < 155.0)
-  is_gone = units > 0 and after.gas.pockets.get(count - 1) == 0
+  is_gone = units > 0 and discard.has(count - 1)
   if is_gone and not is_spill { earlier + [units] } else { earlier }
 }

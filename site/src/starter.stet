@@ -145,23 +145,34 @@ pub fn Starter.vented(self) -> Int {
 
 pub fn Starter.is_being_fed(self) -> Bool { @pour_left > 0.0 }
 
-// Swaps most of the paste for fresh. The gas in what's thrown away is counted as escaped.
+// Swaps most of the paste for fresh, and knocks back the rest.
 pub fn Starter.feed(edit self, flour: Flour) {
   claim @gas.made == old @gas.made
   claim if old @is_being_fed() { identical(self, old self) } else { @culture.flour == flour }
 
-  // None of the gas that's thrown away is put back in the paste, so it has all escaped.
-  claim @gas.dissolved <= old @gas.dissolved
+  // No pocket outlasts a feed.
+  claim old @is_being_fed() or every units in @gas.pockets { units == 0 }
 
-  // A pocket either stays in the jar just as it was, or is thrown away whole with its parcel.
-  claim every pocket, parcel in @paste.parcels {
+  // All that was trapped has escaped, unit for unit, and so has the discard's dissolved gas.
+  claim if not old @is_being_fed() {
+    poured_off = old @gas.dissolved * 600 / 850
+    @gas.dissolved == old @gas.dissolved - poured_off
+      and @gas.escaped == old @gas.escaped + old @gas.pockets.sum() + poured_off
+  }
+
+  // Only the discard is replaced. The rest stays where it was, with its hollows still to shrink.
+  claim old @is_being_fed() or every pocket, parcel in @paste.parcels {
     was = old @paste.parcels[pocket]
-    is_kept = identical(parcel.at, was.at) and @gas.pockets[pocket] == old @gas.pockets[pocket]
-    is_kept or (@gas.pockets[pocket] == 0 and parcel.hollow == 0.0)
+    if (old @paste).discard().has(pocket) {
+      parcel.hollow == 0.0
+    } else {
+      identical(parcel.at, was.at) and identical(parcel.hollow, was.hollow)
+    }
   }
 
   if @is_being_fed() { return }
-  @gas.vent(@paste.refresh(edit @rng))
+  @paste.refresh(edit @rng)
+  @gas.vent(List.filled(@paste.parcels.size, true))
   @gas.fizz(@gas.dissolved * (parcel_count - parcels_kept) / parcel_count)
   @culture.feed(flour)
   @smears = Smears()

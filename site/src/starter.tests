@@ -46,7 +46,9 @@ test "a lively batch lifts its lid and creeps down the glass" {
 test "every flour lifts its lid while it's lively, and creeps down the glass, at the slow speed" {
   set_time_limit(300s)
   var starter = aged(10), has_lifted = false
-  starter.feed(each(Flour.all))
+  flour = each(Flour.all)
+  starter.feed(flour)
+  starter.warmth = if flour == :rye { :warm } else { :mild }
   while starter.is_being_fed() { starter.step(0.0) }
   leave_until(edit starter, 0.9)
   while starter.culture.age() != :sour {
@@ -56,6 +58,17 @@ test "every flour lifts its lid while it's lively, and creeps down the glass, at
 
   expect has_lifted and starter.paste.spilled() > 15
   expect max(starter.smears.left, starter.smears.right) > jar.rim + 100.0
+}
+
+test "in a mild kitchen, rye doubles but stays in the jar" {
+  set_time_limit(120s)
+  var starter = aged(10)
+  starter.feed(:rye)
+  while starter.is_being_fed() { starter.step(0.0) }
+  leave_until(edit starter, 0.6)
+  expect starter.rise() > 2.0
+  leave_until(edit starter, 0.36)
+  expect starter.paste.spilled() == 0
 }
 
 test "in a cool kitchen it stays in the jar" {
@@ -107,12 +120,12 @@ test "a feed clears up the spills and refills the jar, and the batch rises again
   starter.feed(:white)
   rest(edit starter, 300)
   expect starter.paste.parcels.all(parcel => jar.holds(parcel.at))
-  expect 0.97 < starter.rise() < 1.25
+  expect 0.97 < starter.rise() < 1.05
   leave(edit starter, 7)
   expect starter.rise() > 2.0
 }
 
-test "a feed keeps 250 of the 850 parcels with their gas, and the rest of the gas escapes" {
+test "a feed keeps 250 of the 850 parcels and their dissolved gas, and the rest escapes" {
   var starter = aged(7)
   before = copy starter
   starter.feed(:white)
@@ -120,10 +133,9 @@ test "a feed keeps 250 of the 850 parcels with their gas, and the rest of the ga
     .filled_by(850, i => i)
     .filter(i => starter.paste.parcels[i].at == before.paste.parcels[i].at)
   expect kept.size == 250
-  trapped = kept.sum(i => before.gas.pockets[i])
-  expect 0 < trapped < before.gas.trapped() and starter.gas.trapped() == trapped
+  expect kept.any(i => before.gas.pockets[i] > 0) and starter.gas.pocket_count() == 0
   expect F64(starter.gas.dissolved).is_near(F64(before.gas.dissolved) * 250.0 / 850.0, 1.0)
-  expect starter.gas.escaped == before.gas.made - trapped - starter.gas.dissolved
+  expect starter.gas.escaped == before.gas.made - starter.gas.dissolved
 }
 
 test "a second feed during the pour does nothing" {
@@ -141,15 +153,19 @@ fn unevenness(starter: Starter) -> F64 {
   heights[56] - heights[0]
 }
 
-test "five seconds after a pour, the paste is about level and is all in the jar" {
+test "a pour leaves the paste about level at the rubber band, and all in the jar" {
   set_time_limit(300s)
   (hours, flour, seed) = each((3, Flour.white, 1), (3, Flour.rye, 2), (10, Flour.wholemeal, 3))
   var starter = aged(hours, seed: seed)
   starter.feed(flour)
   while starter.is_being_fed() { starter.step(0.0) }
+  expect unevenness(starter) <= flat_depth / 4.0 and starter.rise().to_fixed(1) == "1.0"
   speed = each(Speed.all)
   for _ in 0..300 { starter.step(speed.hours_a_second * tick) }
-  expect unevenness(starter) <= flat_depth / 4.0 and starter.paste.spilled() == 0
+  expect starter.paste.spilled() == 0
+
+  // At a race it has risen for five hours by now, which may make it uneven again.
+  if speed != :racing { expect unevenness(starter) <= flat_depth / 4.0 }
 }
 
 test "a young batch's feed lies level at Pause, and a click then bounces off it" {
