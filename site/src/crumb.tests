@@ -20,3 +20,26 @@ test "each pocket is drawn once, at the size of its gas, and apart from every ot
     }
   }
 }
+
+test "knocked-back pockets of every size shrink away in the jar over a second and a half" {
+  set_time_limit(120s)
+  var starter = aged(each(3, 10))
+
+  // This leaves some pockets halfway through joining others.
+  starter.thump()
+  rest(edit starter, 3)
+  starter.feed(:white)
+  radii = holes(starter).map(hole => hole.radius)
+  expect radii.size > 10
+  for ticks in 1..90 {
+    rest(edit starter, 1)
+    drawn = holes(starter)
+    expect drawn.size == radii.size
+    for i, hole in drawn {
+      expect hole.radius.is_near(radii[i] * F64(90 - ticks) / 90.0, 1e-6) and jar.holds(hole.center)
+    }
+  }
+
+  rest(edit starter, 2)
+  expect holes(starter).is_empty()
+}

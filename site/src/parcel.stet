@@ -34,12 +34,23 @@ pub data Parcel {
 
 pub fn pocket_radius(units: Int) -> F64 { (F64(units) * unit_area / pi).sqrt() }
 
-// Swells or shrinks toward the size that `units` of gas need. The paste keeps its area, so it
-// stretches thinner round a larger pocket.
+// Swells or shrinks toward the size that `units` of gas need.
 pub fn Parcel.fit(edit self, units: Int, seconds: F64) {
-  @hollow += (pocket_radius(units) - @hollow).clamp(-45.0 * seconds, 30.0 * seconds)
-  @radius = (@hollow * @hollow + bare_radius * bare_radius).sqrt()
+  @resize(@hollow + (pocket_radius(units) - @hollow).clamp(-45.0 * seconds, 30.0 * seconds))
   if units > 0 or @hollow == 0.0 { @drains_into = none }
+}
+
+// Shrinks an emptied pocket at the pace that has it gone in `seconds_left`, whatever its size. It
+// shrinks where it is, since a pocket that it had just joined may have been thrown away.
+pub fn Parcel.deflate(edit self, seconds_left: F64, seconds: F64) {
+  @resize(@hollow * max(0.0, 1.0 - seconds / seconds_left))
+  @drains_into = none
+}
+
+// The paste keeps its area, so it stretches thinner round a larger pocket.
+fn Parcel.resize(edit self, hollow: F64) {
+  @hollow = hollow
+  @radius = (hollow * hollow + bare_radius * bare_radius).sqrt()
 }
 
 pub fn Parcel.gap_to(self, other: Parcel) -> F64 { @at.distance(other.at) - @radius - other.radius }

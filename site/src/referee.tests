@@ -113,10 +113,19 @@ fn Referee.vent(
 fn expect_ready_for_the_next(before: Starter, after: Starter) {
   tied = Set.of(after.paste.strands.map(strand => (strand.first, strand.second)))
   var earlier = List<Int>()
+
+  // Empty pockets shrink steadily over the first second and a half of a pour, which takes 3.4.
+  ticks_to_shrink = ((before.pour_left - 1.9) * 60.0).round()
   for pocket, parcel in after.paste.parcels {
     was = before.paste.parcels[pocket]
     full_size = (F64(after.gas.pockets[pocket]) * 3.3 / pi).sqrt()
-    expect parcel.hollow.is_near(full_size.clamp(was.hollow - 0.75, was.hollow + 0.5), 1e-9)
+    due = if full_size == 0.0 and ticks_to_shrink > 0.0 {
+      was.hollow - was.hollow / ticks_to_shrink
+    } else {
+      full_size.clamp(was.hollow - 0.75, was.hollow + 0.5)
+    }
+
+    expect parcel.hollow.is_near(due, 1e-9)
     expect parcel.radius.is_near((parcel.hollow * parcel.hollow + 16.0).sqrt(), 1e-9)
     if parcel.hollow == 0.0 { continue }
     expect parcel.strain.is_near(geometry.strain(after.hand, was, after.culture.gluten()), 1e-9)

@@ -18,6 +18,9 @@ pub const flat_depth = 163.0
 
 pub const pour_seconds = 3.4
 
+// Knocked-back pockets shrink for this long at the start of a pour, until the fresh paste lands.
+const deflating_seconds = 1.5
+
 // The paste is leveled for this long at the end of a pour, as the last of it lands.
 const leveling_seconds = 0.9
 
@@ -122,7 +125,16 @@ fn Starter.move_paste(edit self, hours: F64, probe: Probe?) {
   claim identical(@gas, old @gas) and identical(@hand, old @hand)
   claim identical(@culture, old @culture) and identical(@jolt, max(0.0, old @jolt - 2.5 * tick))
 
-  for pocket, edit parcel in @paste.parcels { parcel.fit(@gas.pockets[pocket], tick) }
+  deflating_left = deflating_seconds - (pour_seconds - @pour_left)
+  for pocket, edit parcel in @paste.parcels {
+    units = @gas.pockets[pocket]
+    if units == 0 and deflating_left > 0.0 {
+      parcel.deflate(deflating_left, tick)
+    } else {
+      parcel.fit(units, tick)
+    }
+  }
+
   if 0.0 < @pour_left < leveling_seconds { @paste.level_off(@level()) }
   @paste.flow(@culture.freshness, hours, probe: probe)
   @survey()
