@@ -39,6 +39,8 @@ pub fn bake(edit starter: Starter, flour: Flour) -> Loaf? {
 }
 
 fn holes_of(batch: Starter) -> List<Int> {
+  claim result.sum() <= batch.gas.pockets.sum()
+
   discard = batch.paste.discard()
   var holes = List<Int>()
   for pocket, units in batch.gas.pockets {
