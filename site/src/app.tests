@@ -1,5 +1,6 @@
 import math { tau }
 import test_tabs { BrowserTab, becomes_true, css, open_blank_tab, wait }
+import ./point { Point }
 
 with test_tabs
 
@@ -529,4 +530,90 @@ test "no control, key or gesture lowers the gas made or escaped, before, in or a
     finish_pouring(tab)
     count.expect_no_fall(tab)
   }
+}
+
+fn has_no_pockets(tab: BrowserTab) -> Bool {
+  number(tab, "Trapped") == 0 and number(tab, "Pockets") == 0
+}
+
+// Presses Feed, and expects all that was trapped to escape at once, with the dissolved gas that
+// goes.
+fn feed_and_count(tab: BrowserTab) {
+  (made, escaped) = (gas_made(tab), number(tab, "Escaped"))
+  (dissolved, trapped) = (number(tab, "Dissolved"), number(tab, "Trapped"))
+  tab.click("Feed")
+  expect has_no_pockets(tab) and gas_made(tab) == made
+  expect number(tab, "Escaped") == escaped + trapped + dissolved - number(tab, "Dissolved")
+}
+
+test "a feed knocks out every pocket, and the flat paste can be bounced on and fed again" {
+  set_time_limit(180s)
+  tab = open_kitchen()
+  tab.click("Pause")
+  expect 3400 <= number(tab, "Trapped") <= 3500 and 2100 <= number(tab, "Dissolved") <= 2160
+  feed_and_count(tab)
+  expect 620 <= number(tab, "Dissolved") <= 640
+  wait(8.4s)
+  expect has_no_pockets(tab) and tab.texts(css(".done .deed")) == []
+  click_at(tab, 0.0, -150.0)
+  wait(3s)
+  expect tab.texts(css(".done .deed")) == ["Bounce a finger off a young batch"]
+  feed_and_count(tab)
+}
+
+// Of 100 places across the bottom of the jar, how many are as dark as a pocket.
+fn hollows_shown(tab: BrowserTab) -> Int {
+  List
+    .filled_by(100, i => Point(F64(i % 25) * 8.0 - 96.0, F64(i / 25) * -10.0 - 25.0))
+    .count(at => {
+      tab.color_at(css(".jar"), middle(tab) + at.x, 600.0 + at.y).b < 150
+    })
+}
+
+test "a ripe batch's pockets are drawn shrinking away, and it wakes up at the rubber band" {
+  set_time_limit(300s)
+  tab = open_kitchen()
+  skip(tab, 7)
+  before = hollows_shown(tab)
+  feed_and_count(tab)
+  wait(700ms)
+  halfway = hollows_shown(tab)
+  wait(7.7s)
+  expect before > halfway > before / 4 and hollows_shown(tab) < before / 10
+  expect tab.is_visible("Waking up") and figure(tab, "Height") == "1.0×" and has_no_pockets(tab)
+  for x in [-80.0, 0.0, 60.0] {
+    expect shows_paste(tab, x, -177.0 + 25.0) and not shows_paste(tab, x, -177.0 - 25.0)
+  }
+}
+
+test "F knocks back a batch that has spilled, and a second F changes no figure" {
+  set_time_limit(300s)
+  tab = open_kitchen()
+  skip(tab, 11)
+  expect [-166.0, 166.0].any(x => shows_paste(tab, x, -300.0))
+  tab.press("f")
+  expect has_no_pockets(tab)
+  wait(1s)
+  expect not [-166.0, 166.0].any(x => shows_paste(tab, x, -300.0))
+  figures = tab.texts(css(".figures dd, .gas h2 span"))
+  tab.press("f")
+  expect tab.texts(css(".figures dd, .gas h2 span")) == figures
+  wait(7.4s)
+  expect figure(tab, "Height") == "1.0×" and has_no_pockets(tab)
+}
+
+test "a spoon that's held through a feed earns nothing" {
+  set_time_limit(300s)
+  tab = open_kitchen()
+  skip(tab, 7)
+  tab.click("Stir")
+  point_at(tab, 0.0, -170.0)
+  tab.pointer_down()
+  wait(2s)
+  done = tab.texts(css(".done .deed"))
+  tab.press("f")
+  wait(4s)
+  let_go(tab)
+  wait(2s)
+  expect has_no_pockets(tab) and tab.texts(css(".done .deed")) == done
 }

@@ -1,6 +1,8 @@
 // Jars for the tests to work on.
 import ./culture { Age, Flour }
+import ./kitchen { under_way }
 import ./loaf { Loaf }
+import ./paste { tick }
 import ./point { Point }
 import ./starter { Starter }
 
@@ -12,6 +14,13 @@ pub fn leave(edit starter: Starter, hours: Int) {
 pub fn aged(hours: Int, seed: Int = 1) -> Starter {
   var starter = Starter(seed)
   leave(edit starter, hours)
+  starter
+}
+
+// The first screen's jar, left at the fast speed until this many hours since it was fed.
+pub fn left_until(hours: Int, seed: Int = 1) -> Starter {
+  var starter = under_way(seed)
+  for _ in 0..(hours - 3) * 150 { starter.step(0.4 * tick) }
   starter
 }
 

@@ -1,15 +1,8 @@
-import ./batches { rest, stir_hard }
+import ./batches { left_until, rest, stir_hard }
 import ./kitchen { under_way }
 import ./loaf { Verdict }
 import ./notebook { Deed, Notebook }
 import ./paste { tick }
-
-// The first screen's jar, left at the fast speed until this many hours since it was fed.
-fn left_until(hours: Int, seed: Int = 1) -> Starter {
-  var starter = under_way(seed)
-  for _ in 0..(hours - 3) * 150 { starter.step(0.4 * tick) }
-  starter
-}
 
 // The gas in each pocket that a bake threw away, by where it was, and in each that it knocked back.
 data Discard {
@@ -101,6 +94,17 @@ test "a bake does nothing during a pour, and one straight after it has no holes"
   loaf = bake(edit starter, :white) else panic("no loaf")
   expect (loaf.flour, loaf.hours, loaf.verdict()) == (Flour.rye, 0.0, Verdict.brick)
   expect loaf.holes.is_empty()
+}
+
+test "later batches that are left alone are prize loaves too" {
+  set_time_limit(300s)
+  var starter = left_until(10, seed: each(1, 2))
+  starter.feed(:white)
+  for _ in 0..3 {
+    while starter.is_being_fed() { starter.step(0.0) }
+    while starter.culture.age() != :ripe { starter.step(0.4 * tick) }
+    expect bake(edit starter, :white).map(loaf => loaf.verdict()) == Verdict.prize
+  }
 }
 
 test "a ripe batch earns a prize if it's left alone, and can be thumped into a mouse hole" {

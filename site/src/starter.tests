@@ -1,7 +1,9 @@
-import ./batches { aged, leave, leave_until, rest }
+import ./batches { aged, leave, leave_until, left_until, rest }
 import ./kitchen { Speed, under_way }
+import ./mood
 import ./notebook { Notebook }
 import ./parcel { Parcel }
+import ./probe { Tool }
 import ./referee { Referee }
 import ./strands { Strand }
 
@@ -166,6 +168,53 @@ test "a pour leaves the paste about level at the rubber band, and all in the jar
 
   // At a race it has risen for five hours by now, which may make it uneven again.
   if speed != :racing { expect unevenness(starter) <= flat_depth / 4.0 }
+}
+
+test "a ripe batch is flat once it's fed, and then rises without caves" {
+  set_time_limit(300s)
+  var starter = left_until(10, seed: each(1..=6))
+  starter.feed(:white)
+  while starter.is_being_fed() { starter.step(0.0) }
+  rest(edit starter, 300)
+  expect mood.of(starter) == :waking and starter.rise().to_fixed(1) == "1.0"
+  expect starter.gas.pocket_count() == 0 and unevenness(starter) <= flat_depth / 4.0
+
+  for _ in 0..3 * 150 { starter.step(0.4 * tick) }
+  expect starter.rise().to_fixed(1) == "1.5" and 6100 <= starter.gas.trapped() <= 6200
+  for _ in 0..6 * 150 { starter.step(0.4 * tick) }
+
+  // The ticket's ranges are from six other jars, and it says that one may fall a little outside.
+  expect starter.rise().is_near(2.6, 0.15)
+  expect 22_200 * 97 <= 100 * starter.gas.trapped() <= 23_200 * 103
+  expect 900 <= (starter.gas.pockets.max() else 0) <= 3000
+}
+
+test "a feed breaks no walls and earns nothing, with a thump or with a tool held in the paste" {
+  set_time_limit(300s)
+  var starter = aged(each(3, 10, 14)), notebook = Notebook()
+  if each(none, some(Tool.finger), some(Tool.spoon)) is some(tool) {
+    starter.hand.tool = tool
+    starter.hand.press()
+    for _ in 0..90 {
+      starter.step(0.0)
+      notebook.watch(starter)
+    }
+  } else {
+    starter.thump()
+  }
+
+  done = copy notebook.done
+  starter.feed(:white)
+  gas = copy starter.gas
+  for moment in 0..500 {
+    if moment == 220 { starter.hand.release() }
+    starter.step(0.0)
+    notebook.watch(starter)
+    expect starter.gas == gas
+      and not starter.events.any(event => event is :joined(_) | :vented(_, _))
+  }
+
+  expect notebook.done == done
 }
 
 test "a young batch's feed lies level at Pause, and a click then bounces off it" {
