@@ -58,7 +58,9 @@ All of the discard is baked, including paste above the rim, except for spills, w
 
 In each tick the yeast has its turn, then walls fail, then skins burst, and then the hand pokes. The proofs cover the whole tick that the page runs, whether or not hours pass, but say nothing of one that panics. The compiler checks that the page uses the ways to move gas only in a tick or a feed. It wouldn't stop a new function in gas.stet from writing the count directly, if that still added up, or the page from swapping the whole jar for another.
 
-**All gas made is counted in whole units, as dissolved, trapped or escaped.** It's proved that the three always add up to what was made, that no count goes below zero, and that no tick, feed or thump brings escaped gas back. A thump moves no gas by itself, and a feed either keeps a pocket as it was or throws it away whole. The count runs on across feeds, and a feed dissolves no gas, so what it throws away counts as escaped. How much a feed throws away is only tested, and so is that the page shows its count.
+**All gas made is counted in whole units, as dissolved, trapped or escaped.** It's proved that the three always add up to what was made, that no count goes below zero, and that no tick, feed or thump brings escaped gas back. A thump moves no gas by itself, and the count runs on across feeds. That the page shows its count is only tested.
+
+**No pocket outlasts a feed, and a feed makes no gas and loses none.** It's proved that a feed empties every pocket, and that the escaped gas rises by just what was trapped, plus the 600 parts in 850 of the dissolved gas that go with the discard. It's also proved that the paste outside the discard stays where it was, and that a feed during a pour changes nothing. That the jar then has no pockets until hours pass, that no wall breaks and no mischief is earned, and the shrinking in the picture are only tested.
 
 **The page keeps one jar, and its count never starts over.** That's only tested. A test presses every button that it finds on the page, and tries each key and gesture, before, during and after a pour. None may lower the gas made or the gas escaped.
 
@@ -74,7 +76,7 @@ In the yeast's turn, pockets take in dissolved gas and leak some back. It's prov
 
 **A thump is scored by the walls that fail while the jar shakes,** which is for 0.4 seconds. It's proved that it takes a count of 30, and that the count gains nothing while a finger or a spoon is pushed into the paste. The counting is otherwise only tested, including that it skips the tick in which the hand lets go. Walls that the yeast would have broken in that moment anyway may still count, and so may those that go as the paste settles after a stir.
 
-**A loaf's holes are exactly the pockets that were baked.** It's proved that they're the pockets that the feed emptied, less the spills, one for one and unit for unit, that their gas has left the jar and is counted as escaped, and that the loaf has the old batch's flour, age and hours. Nothing has a way to change a loaf afterwards, and it's proved that the shelf moves loaves along unchanged. That a saved loaf reads back the same, and that the page shows and draws it truly, are only tested.
+**A loaf's holes are exactly the pockets that were baked.** It's proved that they're the discard's pockets, less the spills, one for one and unit for unit, that their gas has left the jar and is counted as escaped, and that the loaf has the old batch's flour, age and hours. Nothing has a way to change a loaf afterwards, and it's proved that the shelf moves loaves along unchanged. Picking out the discard, that a saved loaf reads back the same, and that the page shows and draws it truly, are only tested.
 
 **Bake leaves the jar and its count exactly as Feed would have.** That's proved of the step that bakes, and so is that it gives a loaf just when there's no pour. That the button and the key take that step and do nothing else to the jar is only tested.
 
@@ -89,9 +91,10 @@ In the yeast's turn, pockets take in dissolved gas and leak some back. It's prov
 - The geometry and the amounts that feed the rules. A referee works out the walls, the air and the tool's reach with its own code, and expects the exact gas in every pocket after each tick, given the yeast's turn. It checks that turn to within a few units. It watches prodding, stirring, thumping, random play and jars that are left alone. It has its own copy of the figures, so a retuned wall, skin, tool or leak has to be changed there too.
 - What feeds the score. A scorer with its own code follows random play at each speed, and expects the exact count for a stir and a thump after each tick. That the page scores every tick is only tested too.
 - That a young batch springs back, and an old one caves in, with each of the three flours. Five seconds after a click, a young batch usually keeps about an eighth of its dent, and seldom over a quarter. A finger that's held down can leave about a third.
-- That a pour lies level. Five seconds later, the surface's highest and lowest points usually differ by a tenth of the depth at the rubber band, and the tests allow a quarter. At Race five hours have passed by then, and the swelling pockets take about one jar in four past that.
+- That a pour lies level at the rubber band, with the hand away. Five seconds later, the surface's highest and lowest points usually differ by a tenth of the depth at the band, and the tests allow a quarter. At Race five hours have passed by then, so it's checked as the pour ends.
+- That later batches of white flour rise without caves, and bake into Prize loaves if they're left alone.
 - The layout of a loaf's holes, which is checked from their corners by separate code, for real loaves, random ones and extremes.
-- Lifting the lid and spilling, with each flour in a mild kitchen, and that no quickly repeated move empties the jar. All of the motion is tried on a few fixed seeds, and the size of a cave-in varies from jar to jar.
+- Lifting the lid and spilling, with white and wholemeal in a mild kitchen and rye in a warm one, and that no quickly repeated move empties the jar. All of the motion is tried on a few fixed seeds, and the size of a cave-in varies from jar to jar.
 - The yeast, the page's words and figures, the rest of the list of mischief, and the shapes of the pockets.
 - The pointer, touch and the keyboard, including gestures that are interrupted, and that the controls fit windows from 320 pixels wide.
 
