@@ -58,9 +58,11 @@ All of the discard is baked, including paste above the rim, except for spills, w
 
 In each tick the yeast has its turn, then walls fail, then skins burst, and then the hand pokes. The proofs cover the whole tick that the page runs, whether or not hours pass, but say nothing of one that panics. The compiler checks that the page uses the ways to move gas only in a tick or a feed. It wouldn't stop a new function in gas.stet from writing the count directly, if that still added up, or the page from swapping the whole jar for another.
 
+The proofs take three things as given, which are only tested: when the hand is pushing, is in the paste or has let go; that a feed starts a pour, and how long that lasts; and which paste is the discard, and how much.
+
 **All gas made is counted in whole units, as dissolved, trapped or escaped.** It's proved that the three always add up to what was made, that no count goes below zero, and that no tick, feed or thump brings escaped gas back. A thump moves no gas by itself, and the count runs on across feeds. That the page shows its count is only tested.
 
-**No pocket outlasts a feed, and a feed makes no gas and loses none.** It's proved that a feed empties every pocket, and that the escaped gas rises by just what was trapped, plus the 600 parts in 850 of the dissolved gas that go with the discard. It's also proved that the paste outside the discard stays where it was, and that a feed during a pour changes nothing. That the jar then has no pockets until hours pass, that no wall breaks and no mischief is earned, and the shrinking in the picture are only tested.
+**No pocket outlasts a feed, and a feed makes no gas and loses none.** It's proved that a feed empties every pocket, and that the escaped gas rises by just what was trapped, plus 600 parts in 850 of the dissolved gas. It's also proved that the press moves no paste but the discard, and that a feed during a pour changes nothing. The pour itself is only tested: that the pockets shrink in the picture, none forms until hours pass, no wall breaks and no mischief is earned. Those tests miss a hand that comes or goes during the pour, which can spill paste and earn mischief (see REVIEWS.md).
 
 **The page keeps one jar, and its count never starts over.** That's only tested. A test presses every button that it finds on the page, and tries each key and gesture, before, during and after a pour. None may lower the gas made or the gas escaped.
 
@@ -68,15 +70,17 @@ In each tick the yeast has its turn, then walls fail, then skins burst, and then
 
 In the yeast's turn, pockets take in dissolved gas and leak some back. It's proved that this turn joins and vents nothing, and that no pocket takes gas in after any has leaked, so it can't pass gas from one to another within a tick. It's also the same wherever the hand is. The amounts are only tested, and so is that they ignore the strain that a hand has left in the paste.
 
-**A poke vents only the pockets that it opens to the air.** It's proved that a tick vents a pocket only if it's marked as being at the surface, and either has outgrown its skin or is opened by the tool. A tool opens pockets only while it's being pushed, and only those within a skin's thickness of it. A hovering hand may brush the paste, so long as it opens no pocket. A finger spares a pocket that's small for its gluten. The pockets that burst or are opened are all emptied. A skin's strength depends on the gluten and on a thump, and never on the hand. Marking the surface, sizing each pocket, measuring its distance from the tool, and the figures for a skin's strength are only tested. A poke also strains the walls near it, which may then fail by the rule above.
+**A poke vents only the pockets that it opens to the air.** It's proved that a tick vents a pocket only if it's marked as being at the surface, and either has outgrown its skin or is opened by the tool. A tool opens pockets only while it's held down or is finishing a poke, and only those within a skin's thickness of it. A hovering hand opens none, though it may disturb the paste so that some burst. A finger spares a pocket that's small for its gluten. The pockets that burst or are opened are all emptied. A skin's strength depends on the gluten and on a thump, and never on the hand. Marking the surface, sizing each pocket, measuring its distance from the tool, and the figures for a skin's strength are only tested. A poke also strains the walls near it, which may then fail by the rule above.
 
-**A prod is scored by the surface.** It's proved that a prod counts as a bounce only if it made a clear dent and at least two thirds of that came back, and as a cave-in only if a clear dent is left. Measuring the dent is only tested.
+**A prod is scored by the surface.** It's proved that a prod counts as a bounce only if it made a clear dent and at least two thirds of that came back, and as a cave-in only if a clear dent is left. Measuring the dent is only tested. So is that a bounce takes a young batch and a cave-in an old one, and that an earned prod does get ticked off.
 
-**A stir is scored by the gas that's stirred out.** That's the gas of pockets that burst or are opened while the spoon is pushed into the paste, and the player has moved it within the last half second. Gas that seeps away never counts. It's proved that each dip's count starts from nothing and gains just what those ticks report as vented, that a feed or a change of tool cancels the dip, and that a spoon's own sinking isn't a move. It's also proved that the stir is ticked off only after letting go, with a count of at least half of what the dip began with, which must be 2,000 units or more. What a tick reports, what a dip begins with, that an earned stir does get ticked off, and which gestures are moves are only tested. Holding Space isn't a move, and nor is dragging where a spoon in the paste can't follow, as past the glass.
+**A stir is scored by the gas that's stirred out.** That's the gas of pockets that burst or are opened while the spoon is pushed into the paste, and the player has moved it within the last half second. Gas that seeps away never counts. Holding Space isn't a move, and nor is dragging where a spoon in the paste can't follow, as past the glass. The stir is ticked off on letting go, if it got out at least half of the gas that was trapped when the spoon went in, which must be 2,000 units or more.
+
+It's proved that a stir is never ticked off with less, and that its count starts from nothing and gains just what's reported as vented while the spoon is in and moving. It's also proved that a pour or a change of tool cancels a stir, and that a spoon's own sinking isn't a move. The rest is only tested: the report, the gas at the start, which gestures are moves, the wait for letting go, and that an earned stir does get ticked off.
 
 **A thump is scored by the walls that fail while the jar shakes,** which is for 0.4 seconds. It's proved that it takes a count of 30, and that the count gains nothing while a finger or a spoon is pushed into the paste. The counting is otherwise only tested, including that it skips the tick in which the hand lets go. Walls that the yeast would have broken in that moment anyway may still count, and so may those that go as the paste settles after a stir.
 
-**A loaf's holes are exactly the pockets that were baked.** It's proved that they're the discard's pockets, less the spills, one for one and unit for unit, that their gas has left the jar and is counted as escaped, and that the loaf has the old batch's flour, age and hours. Nothing has a way to change a loaf afterwards, and it's proved that the shelf moves loaves along unchanged. Picking out the discard, that a saved loaf reads back the same, and that the page shows and draws it truly, are only tested.
+**A loaf's holes are exactly the pockets that were baked.** It's proved that they're the discard's pockets, less the spills, one for one and unit for unit, that their gas has left the jar and is counted as escaped, and that the loaf has the old batch's flour, age and hours. Nothing has a way to change a loaf afterwards, and it's proved that the shelf moves loaves along unchanged. That a saved loaf reads back the same, and that the page shows and draws it truly, are only tested.
 
 **Bake leaves the jar and its count exactly as Feed would have.** That's proved of the step that bakes, and so is that it gives a loaf just when there's no pour. That the button and the key take that step and do nothing else to the jar is only tested.
 
@@ -92,7 +96,7 @@ In the yeast's turn, pockets take in dissolved gas and leak some back. It's prov
 - What feeds the score. A scorer with its own code follows random play at each speed, and expects the exact count for a stir and a thump after each tick. That the page scores every tick is only tested too.
 - That a young batch springs back, and an old one caves in, with each of the three flours. Five seconds after a click, a young batch usually keeps about an eighth of its dent, and seldom over a quarter. A finger that's held down can leave about a third.
 - That a pour lies level at the rubber band, with the hand away. Five seconds later, the surface's highest and lowest points usually differ by a tenth of the depth at the band, and the tests allow a quarter. At Race five hours have passed by then, so it's checked as the pour ends.
-- That later batches of white flour rise without caves, and bake into Prize loaves if they're left alone.
+- That later batches of white flour rise without caves, and bake into Prize loaves if they're left alone. Late in its ripe hours, an untouched batch may still give a Good loaf or a Mouse hole.
 - The layout of a loaf's holes, which is checked from their corners by separate code, for real loaves, random ones and extremes.
 - Lifting the lid and spilling, with white and wholemeal in a mild kitchen and rye in a warm one, and that no quickly repeated move empties the jar. All of the motion is tried on a few fixed seeds, and the size of a cave-in varies from jar to jar.
 - The yeast, the page's words and figures, the rest of the list of mischief, and the shapes of the pockets.
