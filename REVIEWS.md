@@ -28,3 +28,31 @@ I found one bug.
 - **A tab can stop saving until it's reloaded.** Bake while storage is full, free the storage, bake in a second tab, and then bake in the first again. The first still says that the browser wouldn't save, and shows a different shelf from the second. A reload loses both of its new loaves. With no second tab, it recovers at the next bake.
 - **A hand that only hovers can cost gas.** Waving it for ten seconds over a paused eight-hour batch let out 754 of 18,536 units, where none left with the hand away. At five other ages it cost nothing. README.md lets it brush the paste.
 - **Holding B bakes again as each pour ends.** Eight seconds put three loaves on the shelf, so a longer hold would push off the five that were there.
+
+## 2027-01-09, a second review, at 6fce45f
+
+I found one more bug, which is only in how the page looks. The code hasn't changed, so the bug above is still open, and I didn't try it again.
+
+**Tried in Chromium, with the real clock:** stirring in a wide window; letting go over the panel, over a button and outside the window; two mouse buttons at once, and Space with the mouse; leaving during a pour and coming back; a frozen tab; dark mode and forced colors; and twelve bakes in a row, after which the shelf and the best were right and memory hadn't grown.
+
+**Tried on the jar's model:** where paste ends up after stirring, dragging and drumming; changing tools in the middle of a push; a thump at eleven moments of a pour; and the titles through 36 untouched batches. The ticket's case 5 held at 15 places in each of 12 jars. All 120 clicks on a young batch earned a bounce, and all 141 on an "Old and fragile" one, of any flour, earned a cave-in. Nothing panicked.
+
+### Bug: paste that's stirred out of the jar stands on the counter as a tall, straight pole
+
+**Input.** Open the page in a window of 1600 by 800. Press Race, and Pause at about 6h 30m. Take the spoon, and drag it in clockwise circles for eight seconds. Center them on the rubber band, make them two thirds as wide as the jar, and take a second and a quarter over each. Let go, wait twelve seconds, and look at the bag of flour. Jars differ, so it may take a few reloads.
+
+**Right answer.** Paste that's flung over the rim lands on the counter and lies in a blob, or flies out of sight. SPEC.md's starter is a paste that creeps and collapses, and nothing at that spot could hold it up.
+
+**What it did.** The paste stood on end in front of the bag, as a perfectly straight, upright rod, about as thick as the glass. That happened in four of ten tries, and the rods were 70, 112, 160 and 226 high, where the rubber band is at 177 and the rim at 372.
+
+- On the model, the same stir left a pole of 50 or more in 8 of 16 jars at six or seven hours. Dragging a finger does it too, and so does stirring from side to side. The tallest was 491, which is well above the lid.
+- It stays there. One of 309 was still 122 high after five thumps and thirty more hours. A feed clears it.
+- It's out of sight in a window of 1280 by 800, and in the 900 by 700 that the page's tests open.
+
+### For the owner to decide
+
+These are all from the model.
+
+- **Rough handling earns the two "Let it…" deeds, even at Pause.** Dragging a finger in circles at five or five and a half hours splashed the glass, and earned "Let it creep down to the rubber band" in 7 of 12 jars that had never reached the rim. One also earned "Let it lift its lid", as did two of six that were drummed on at six hours.
+- **A pour doesn't lie level if a finger is held in it, or the counter is drummed.** README.md tests that only with the hand away. Five seconds after the pour, 27 of 30 held fingers had left the surface more uneven than the ticket's quarter of the depth, and the worst by more than twice that. Drumming left about a third of the depth, in three jars of three. A single thump or a held spoon earned no mischief, and spilled nothing.
+- **An untouched batch can bake into a Mouse hole while the advice is "Bake it now",** and not only with white flour in a mild kitchen. I saw it with warm white, mild wholemeal and warm rye, in 4 of the 36 batches.
