@@ -617,3 +617,33 @@ test "a spoon that's held through a feed earns nothing" {
   wait(2s)
   expect has_no_pockets(tab) and tab.texts(css(".done .deed")) == done
 }
+
+fn expect_a_clean_pour(tab: BrowserTab) {
+  finish_pouring(tab)
+  wait(5s)
+  expect figure(tab, "Height") == "1.0×" and tab.texts(css(".mischief h2 span")) == ["0 of 8"]
+}
+
+test "reaching across the jar to feed or bake doesn't spill the pour" {
+  set_time_limit(300s)
+  (way, delay) = each(("Feed", 1s), ("f", 500ms), ("Bake", 1s))
+  tab = open_kitchen()
+  tab.click("Pause")
+  point_at(tab, 0.0, -186.0)
+  wait(delay)
+  if way == "f" { tab.press(way) } else { tab.click(way) }
+  expect_a_clean_pour(tab)
+}
+
+test "a click during a pour spills nothing and earns nothing, and a later one still bounces" {
+  set_time_limit(300s)
+  tab = open_kitchen()
+  tab.click("Pause")
+  tab.click("Feed")
+  wait(each(500ms, 1.5s))
+  click_at(tab, 0.0, -186.0)
+  expect_a_clean_pour(tab)
+  click_at(tab, 0.0, -150.0)
+  wait(3s)
+  expect tab.texts(css(".done .deed")) == ["Bounce a finger off a young batch"]
+}
