@@ -106,6 +106,9 @@ pub fn Starter.step(edit self, hours: F64) {
   claim identical(@culture, risen.culture)
   claim identical(@jolt, max(0.0, old @jolt - 2.5 * tick))
 
+  // During a pour the hand is out of the paste, and saves up no poke for afterward.
+  claim if old @is_being_fed() { @hand.entry is none and identical(@hand.push_left, 0.0) }
+
   // However the hand sinks or is carried along, that never counts as the player moving it.
   claim @hand.ticks_since_moved == (old @hand.ticks_since_moved).map(ticks => ticks + 1)
 
@@ -122,6 +125,8 @@ pub fn Starter.step(edit self, hours: F64) {
 }
 
 fn Starter.move_paste(edit self, hours: F64, probe: Probe?) {
+  // Nothing gets in the way of a pour.
+  proved require probe is none or not @is_being_fed()
   claim identical(@gas, old @gas) and identical(@hand, old @hand)
   claim identical(@culture, old @culture) and identical(@jolt, max(0.0, old @jolt - 2.5 * tick))
 

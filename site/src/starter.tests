@@ -234,6 +234,72 @@ test "a young batch's feed lies level at Pause, and a click then bounces off it"
   expect notebook.done.has(:bounce)
 }
 
+test "a pointer that was just over the jar, or a click in the stream, leaves the pour level" {
+  set_time_limit(300s)
+  (seed, hover, click_at) = each((1, 30, none), (2, 60, none), (3, 0, some(30)), (4, 0, some(90)))
+  var starter = under_way(seed)
+  if hover > 0 { starter.hand.aim_at(Point(0.0, -186.0)) }
+  rest(edit starter, hover)
+  starter.feed(:white)
+  for moment in 0..504 {
+    if moment == click_at {
+      starter.hand.aim_at(Point(0.0, -186.0))
+      starter.hand.press()
+      starter.hand.release()
+    }
+
+    starter.step(0.0)
+  }
+
+  expect starter.paste.parcels.all(parcel => jar.holds(parcel.at))
+  expect unevenness(starter) <= flat_depth / 4.0
+}
+
+// One tick's worth of play, which keeps mostly to the middle of the jar, where the stream is.
+fn gesture(edit starter: Starter, edit dice: Rng, is_drumming: Bool) {
+  if is_drumming and dice.chance(0.2) { starter.thump() }
+  match dice.below(100) {
+    0..=5 => starter.hand.aim_at(Point(dice.float() * 60.0 - 30.0, dice.float() * -500.0))
+    6..=7 => starter.hand.aim_at(Point(dice.float() - 0.5, -dice.float()) * 400.0)
+    8..=9 => starter.hand.press()
+    10..=13 => starter.hand.release()
+    14 => starter.hand.tool = Tool.all[dice.below(2)]
+    else => {}
+  }
+}
+
+test "whatever the hand does before or during a pour, it all lands in the jar and earns nothing" {
+  set_time_limit(300s)
+  seed = each(1..=16)
+  var dice = random.new(seed), notebook = Notebook()
+  var starter = aged([3, 6, 10, 14][seed % 4], seed: seed)
+  is_drumming = seed % 3 == 0
+  for _ in 0..dice.below(180) {
+    gesture(edit starter, edit dice, is_drumming)
+    starter.step(0.0)
+    notebook.watch(starter)
+  }
+
+  done = copy notebook.done
+  starter.feed(Flour.all[dice.below(3)])
+  while starter.is_being_fed() {
+    gesture(edit starter, edit dice, is_drumming)
+    starter.step(0.0)
+    notebook.watch(starter)
+  }
+
+  // A hand that's down as the pour ends is held for up to two seconds more.
+  held_for = dice.below(120)
+  for moment in 0..420 {
+    if moment == held_for { starter.hand.release() }
+    starter.step(0.0)
+    notebook.watch(starter)
+  }
+
+  expect starter.paste.parcels.all(parcel => jar.holds(parcel.at))
+  expect starter.rise().to_fixed(1) == "1.0" and notebook.done == done
+}
+
 fn make_a_random_move(edit starter: Starter, edit dice: Rng) {
   match dice.below(20) {
     0..=5 => starter.hand.aim_at(Point(dice.float() - 0.5, dice.float() - 0.8) * 900.0)
