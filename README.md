@@ -31,7 +31,8 @@ Feed and Bake both knock back the paste that stays in the jar, so no pocket outl
 - At the press, every pocket is emptied, whatever its size, and its gas counts as escaped. Pockets and Trapped read 0 until hours pass again.
 - The picture shows those pockets shrinking away over the first second and a half of the pour, small and large alike.
 - Once the pour has settled, the paste lies about level at the rubber band, until rising makes it uneven again.
-- Knocking back breaks no walls, and earns no mischief.
+- The hand stands aside until the pour ends, so all of it lands in the jar. A click during a pour does nothing. A hand that's still held down at the end goes back in, but that push earns no bounce, cave-in or stir. It may leave the surface uneven, and so may drumming.
+- Knocking back breaks no walls, and a pour earns no mischief.
 - Rye leaks the most, so from flat it takes a warm kitchen to lift its lid. In a mild one it stops at about 2.2×.
 
 ## Loaves
@@ -62,7 +63,9 @@ The proofs take three things as given, which are only tested: when the hand is p
 
 **All gas made is counted in whole units, as dissolved, trapped or escaped.** It's proved that the three always add up to what was made, that no count goes below zero, and that no tick, feed or thump brings escaped gas back. A thump moves no gas by itself, and the count runs on across feeds. That the page shows its count is only tested.
 
-**No pocket outlasts a feed, and a feed makes no gas and loses none.** It's proved that a feed empties every pocket, and that the escaped gas rises by just what was trapped, plus 600 parts in 850 of the dissolved gas. It's also proved that the press moves no paste but the discard, and that a feed during a pour changes nothing. The pour itself is only tested: that the pockets shrink in the picture, none forms until hours pass, no wall breaks and no mischief is earned. Those tests miss a hand that comes or goes during the pour, which can spill paste and earn mischief (see REVIEWS.md).
+**No pocket outlasts a feed, and a feed makes no gas and loses none.** It's proved that a feed empties every pocket, and that the escaped gas rises by just what was trapped, plus 600 parts in 850 of the dissolved gas. It's also proved that the press moves no paste but the discard, and that a feed during a pour changes nothing. It's only tested that the pockets shrink in the picture, none forms until hours pass, and no wall breaks.
+
+**Whatever the hand does, a pour ends up in the jar and earns no mischief.** It's proved that during a pour the hand is out of the paste and keeps no click for later, that the paste is moved with no tool in its way, and that no prod or stir is scored. Where the paste lands, its height, and the rest of the mischief are only tested, with random moves, clicks, holds and drumming.
 
 **The page keeps one jar, and its count never starts over.** That's only tested. A test presses every button that it finds on the page, and tries each key and gesture, before, during and after a pour. None may lower the gas made or the gas escaped.
 
@@ -95,7 +98,7 @@ It's proved that a stir is never ticked off with less, and that its count starts
 - The geometry and the amounts that feed the rules. A referee works out the walls, the air and the tool's reach with its own code, and expects the exact gas in every pocket after each tick, given the yeast's turn. It checks that turn to within a few units. It watches prodding, stirring, thumping, random play and jars that are left alone. It has its own copy of the figures, so a retuned wall, skin, tool or leak has to be changed there too.
 - What feeds the score. A scorer with its own code follows random play at each speed, and expects the exact count for a stir and a thump after each tick. That the page scores every tick is only tested too.
 - That a young batch springs back, and an old one caves in, with each of the three flours. Five seconds after a click, a young batch usually keeps about an eighth of its dent, and seldom over a quarter. A finger that's held down can leave about a third.
-- That a pour lies level at the rubber band, with the hand away. Five seconds later, the surface's highest and lowest points usually differ by a tenth of the depth at the band, and the tests allow a quarter. At Race five hours have passed by then, so it's checked as the pour ends.
+- That a pour lies level at the rubber band, unless the hand is held down or the counter is drummed. Five seconds later, the surface's highest and lowest points usually differ by a tenth of the depth at the band, and the tests allow a quarter. At Race five hours have passed by then, so it's checked as the pour ends.
 - That later batches of white flour rise without caves, and bake into Prize loaves if they're left alone. Late in its ripe hours, an untouched batch may still give a Good loaf or a Mouse hole.
 - The layout of a loaf's holes, which is checked from their corners by separate code, for real loaves, random ones and extremes.
 - Lifting the lid and spilling, with white and wholemeal in a mild kitchen and rye in a warm one, and that no quickly repeated move empties the jar. All of the motion is tried on a few fixed seeds, and the size of a cave-in varies from jar to jar.

@@ -10,6 +10,8 @@ pub const away = -760.0
 // The tip stops at this y, which leaves room for paste under it.
 const lowest: F64 = jar.floor - 50.0
 
+const speed_in_air = 1700.0
+
 // The hand goes away after this many seconds with nothing to do.
 const patience = 1.8
 
@@ -18,7 +20,8 @@ const ticks_in_a_move = 30
 
 // `tip` is where the hand is, and `aim` is where the player wants it. `entry` is the y at which it
 // went into the paste. `push_left` is in seconds, and makes even the quickest click a whole poke.
-// `ticks_since_moved` is none until the player first moves it.
+// `ticks_since_moved` is none until the player first moves it. `has_stood_aside` is true from a
+// pour until the next press.
 pub data Hand {
   tool: Tool = :finger,
   tip: Point = Point(0.0, away),
@@ -29,6 +32,7 @@ pub data Hand {
   push_left: F64 = 0.0,
   seconds_idle: F64 = patience,
   ticks_since_moved: Int? = none,
+  has_stood_aside: Bool = false,
 }
 
 pub fn Hand.aim_at(edit self, point: Point) {
@@ -51,6 +55,7 @@ pub fn Hand.was_just_moved(self) -> Bool {
 pub fn Hand.press(edit self) {
   @is_down = true
   @push_left = 0.45
+  @has_stood_aside = false
 }
 
 pub fn Hand.release(edit self) { @is_down = false }
@@ -83,13 +88,28 @@ pub fn Hand.move(edit self, air: Air, lid_angle: F64, seconds: F64) {
     @push_left -= seconds
   }
 
-  @seconds_idle = if @is_pushing() { 0.0 } else { @seconds_idle + seconds }
-  @ticks_since_moved = @ticks_since_moved.map(ticks => ticks + 1)
+  @count_time(seconds)
   goal = if @is_wanted() and lid_angle > 0.9 { @goal(air) } else { Point(@aim.x, away) }
   is_in_paste = @entry is not none or (not @is_pushing() and @tip.y > @brink(air) - 30.0)
-  top_speed = if is_in_paste { 300.0 } else { 1700.0 }
+  top_speed = if is_in_paste { 300.0 } else { speed_in_air }
   @velocity = ((goal - @tip) * (if @is_pushing() { 14.0 } else { 6.0 })).limited_to(top_speed)
   @tip += @velocity * seconds
+}
+
+// Lifts the hand out of the way of a pour, and forgets any click. If it's still held down when the
+// pour is over, it goes back in.
+pub fn Hand.stand_aside(edit self, seconds: F64) {
+  @entry = none
+  @push_left = 0.0
+  @has_stood_aside = true
+  @count_time(seconds)
+  @velocity = ((Point(@aim.x, away) - @tip) * 6.0).limited_to(speed_in_air)
+  @tip += @velocity * seconds
+}
+
+fn Hand.count_time(edit self, seconds: F64) {
+  @seconds_idle = if @is_pushing() { 0.0 } else { @seconds_idle + seconds }
+  @ticks_since_moved = @ticks_since_moved.map(ticks => ticks + 1)
 }
 
 // The hand hovers over the highest paste nearby, or it would sink into the hole that it has made.

@@ -60,8 +60,12 @@ pub fn Notebook.watch(edit self, starter: Starter) {
   // Only a bake earns the deeds for loaves.
   claim every deed in [Deed.prize, Deed.mouse_hole] { @done.has(deed) == (old @done).has(deed) }
 
-  // A feed or a change of tool cancels a dip.
-  claim if @dip is some(dip) { dip.tool == starter.hand.tool and not starter.is_being_fed() }
+  // A feed or a change of tool cancels a dip, and a push that's held over from a pour is never one.
+  claim if @dip is some(dip) {
+    dip.tool == starter.hand.tool
+      and not starter.is_being_fed()
+      and not starter.hand.has_stood_aside
+  }
 
   // A spoon's dip starts from nothing, and gains just what's vented while it's in and being moved.
   claim if @dip is some(dip) and dip.tool == :spoon {
@@ -88,7 +92,8 @@ pub fn Notebook.watch(edit self, starter: Starter) {
   if starter.is_lifting_lid() { @done.add(:lift) }
   if max(starter.smears.left, starter.smears.right) > jar.floor - flat_depth { @done.add(:spill) }
 
-  if @dip?.tool != starter.hand.tool or starter.is_being_fed() { @dip = none }
+  if @dip?.tool != starter.hand.tool { @dip = none }
+  if starter.is_being_fed() or starter.hand.has_stood_aside { @dip = none }
   if @dip is some(dip) and dip.seconds_out > patience { @dip = none }
   if edit @dip is some(dip) {
     dip.follow(starter)

@@ -65,6 +65,24 @@ test "a second click that comes at once doesn't lose a cave-in" {
   expect notebook.done.has(:cave_in)
 }
 
+test "a finger that's held past the end of a pour goes in, but only a fresh press bounces" {
+  set_time_limit(120s)
+  var starter = aged(3), notebook = Notebook()
+  starter.feed(:white)
+  notebook.follow(edit starter, 100)
+  starter.hand.press()
+  notebook.follow(edit starter, 100)
+  expect starter.is_being_fed() and starter.hand.tip.y < -700.0
+  notebook.follow(edit starter, 60)
+  expect starter.hand.tip.y > jar.floor - flat_depth + 30.0
+  starter.hand.release()
+  notebook.follow(edit starter, 300)
+  expect notebook.done.is_empty()
+  click(edit starter)
+  notebook.follow(edit starter, 240)
+  expect notebook.done == Set.of([Deed.bounce])
+}
+
 test "a prod only counts if both the surface and the gas do as its deed says" {
   bounce = Dip {
     tool: :finger,

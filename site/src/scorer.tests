@@ -5,10 +5,12 @@ import ./point { Point }
 import ./starter { Starter, fermented }
 
 // `trapped` is none unless a stir is under way. `moved_at` is the tick after the latest move.
+// `is_held_over` is true if the latest press came before the end of a pour.
 pub data Scorer {
   now: Int = 0,
   aim: Point = Hand {}.aim,
   moved_at: Int? = none,
+  is_held_over: Bool = false,
   trapped: Int? = none,
   stirred_out: Int = 0,
   has_earned_stir: Bool = false,
@@ -40,7 +42,9 @@ fn Scorer.score_stir(edit self, risen: Starter, after: Starter) {
     @has_earned_stir = false
   }
 
-  if after.hand.tool != :spoon or after.pour_left > 0.0 { @trapped = none }
+  if risen.hand.push_left == 0.45 { @is_held_over = false }
+  if risen.pour_left > 0.0 { @is_held_over = true }
+  if after.hand.tool != :spoon or @is_held_over { @trapped = none }
   trapped = @trapped else return
   if after.hand.entry is none {
     @has_earned_stir = trapped >= 2000 and F64(@stirred_out) >= F64(trapped) / 2.0

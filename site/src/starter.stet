@@ -221,7 +221,7 @@ fn Starter.move_hand(edit self) -> Probe? {
   claim rules.have_kept_shape(old @paste.parcels, @paste.parcels)
 
   was_clear = @hand.entry is none
-  @hand.move(@air, @paste.lid.angle, tick)
+  if @is_being_fed() { @hand.stand_aside(tick) } else { @hand.move(@air, @paste.lid.angle, tick) }
   if was_clear and @hand.entry is not none { @events.push(:touched) }
   @paste.lid.is_held = @hand.needs_the_lid_open() or @is_being_fed()
   (probe, gluten) = (@hand.probe(), @culture.gluten())
@@ -229,7 +229,7 @@ fn Starter.move_hand(edit self) -> Probe? {
     parcel.strain = if @hand.entry is none { 0.0 } else { probe.strain_on(parcel, gluten) }
   }
 
-  if @hand.needs_the_lid_open() { probe } else { none }
+  if @hand.needs_the_lid_open() and not @is_being_fed() { probe } else { none }
 }
 
 // A poke empties the pockets that it opens, and leaves every other just as it was.
