@@ -1,4 +1,5 @@
 // Jars for the tests to work on.
+import math { tau }
 import ./culture { Age, Flour }
 import ./kitchen { under_way }
 import ./loaf { Loaf }
@@ -60,6 +61,11 @@ pub fn stir_hard(edit starter: Starter) {
   }
 
   starter.hand.release()
+}
+
+// Where the hand is in circles that are two thirds as wide as the jar, and take 1.25 seconds.
+pub fn round_the_band(moment: Int) -> Point {
+  Point(0.0, -177.0) + Point.toward(F64(moment) * tau / 75.0) * 100.0
 }
 
 // A white loaf whose holes each have `largest` units, but for a first that has any remainder.
