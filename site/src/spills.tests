@@ -1,8 +1,11 @@
 // How paste lies once it has been thrown out of the jar.
+import random
+import ./air
 import ./batches { round_the_band, rest }
 import ./jar
 import ./kitchen { under_way }
 import ./parcel { Parcel }
+import ./paste { Paste }
 import ./point { Point }
 import ./probe { Tool }
 
@@ -61,4 +64,33 @@ test "paste that's stirred out lies in a blob, until a feed clears it" {
   starter.feed(:white)
   rest(edit starter, 504)
   expect starter.paste.spilled() == 0 and starter.rise().to_fixed(1) == "1.0"
+}
+
+// A lump of paste that has just cleared the rim. Nothing moves faster than 700 either way.
+type Speed = Int where -700 <= it <= 700
+type Side = Int where 1 <= it <= 7
+type Percent = Int where 0 <= it <= 100
+data Lump { across: Speed, down: Speed, columns: Side, rows: Side, freshness: Percent, seed: u8 }
+
+fn Lump.thrown(self) -> Paste {
+  var dice = random.new(@seed)
+  side = if @across < 0 { -1.0 } else { 1.0 }
+  velocity = Point(F64(@across), F64(@down))
+  parcels = List.filled_by(@columns * @rows, i => {
+    place = Point(side * (170.0 + F64(i % @columns) * 8.0), -420.0 - F64(i / @columns) * 8.0)
+    Parcel { at: place + Point(dice.float(), dice.float()), velocity, is_exposed: true }
+  })
+
+  Paste { parcels }
+}
+
+test "any lump that's thrown clear of the jar lies in a blob, where it can be drawn" (lump: Lump) {
+  set_time_limit(300s)
+  var paste = lump.thrown()
+  for _ in 0..720 { paste.flow(F64(lump.freshness) / 100.0, 0.0) }
+  expect heaps_clear_of_the_jar(paste.parcels).filter(heap => heap.is_a_pole()) == []
+
+  // The picture traces paste on the map of the air, so it would cut off any that's past the edge.
+  edge = -air.position(1).x
+  expect paste.parcels.all(parcel => parcel.at.x.abs() + parcel.radius < edge)
 }
