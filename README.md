@@ -14,6 +14,7 @@ It's written in Stet, whose pages are experimental. It has only been tried in Ch
 
 - **Prod:** press on the jar. Hold and drag to push further.
 - **Stir:** take the spoon, and drag it round the jar.
+- **Spills** that are flung clear of the jar land beside it, and lie in a blob. Their gas is still counted, they aren't baked, and a feed clears them.
 - **Thump:** press the button, or the counter. Quick thumps each throw the paste less far, so drumming can't empty the jar.
 - **Feed:** swap most of the batch for fresh paste, and knock back the rest. Coarser flour works faster, and has weaker walls, but any flour springs back while it's young.
 - **Bake:** a feed whose discard goes to the oven. During a pour, Feed and Bake are unavailable, but keep the focus.
@@ -102,6 +103,7 @@ It's proved that a stir is never ticked off with less, and that its count starts
 - That later batches of white flour rise without caves, and bake into Prize loaves if they're left alone. Late in its ripe hours, an untouched batch may still give a Good loaf or a Mouse hole.
 - The layout of a loaf's holes, which is checked from their corners by separate code, for real loaves, random ones and extremes.
 - Lifting the lid and spilling, with white and wholemeal in a mild kitchen and rye in a warm one, and that no quickly repeated move empties the jar. All of the motion is tried on a few fixed seeds, and the size of a cave-in varies from jar to jar.
+- That flung paste lies in a blob. After twelve seconds, no heap that's clear of the jar is over twice as tall as it's wide, unless it's lower than a quarter of the band's height. That's tried on stirred jars, and on lumps that are thrown at random.
 - The yeast, the page's words and figures, the rest of the list of mischief, and the shapes of the pockets.
 - The pointer, touch and the keyboard, including gestures that are interrupted, and that the controls fit windows from 320 pixels wide.
 

@@ -1,5 +1,5 @@
 import math { tau }
-import test_tabs { BrowserTab, becomes_true, css, open_blank_tab, wait }
+import test_tabs { BrowserTab, TestColor, becomes_true, css, open_blank_tab, wait }
 import ./point { Point }
 
 with test_tabs
@@ -646,4 +646,39 @@ test "a click during a pour spills nothing and earns nothing, and a later one st
   click_at(tab, 0.0, -150.0)
   wait(3s)
   expect tab.texts(css(".done .deed")) == ["Bounce a finger off a young batch"]
+}
+
+// The picture on both sides of the jar at one height, in a window that's wide enough to show it
+// all. Frames are slow at that size, so the window is narrowed again.
+fn colors_beside_the_jar(tab: BrowserTab, y: F64) -> List<TestColor> {
+  tab.resize(1600, 700)
+  wait(50ms)
+  center = middle(tab)
+  colors = List.filled_by(56, i => {
+    x = (200.0 + F64(i / 2) * 8.0) * (if i % 2 == 0 { -1.0 } else { 1.0 })
+    tab.color_at(css(".jar"), center + x, 600.0 + y)
+  })
+
+  tab.resize(900, 700)
+  colors
+}
+
+test "in a wide window, flung paste is drawn lying low on the counter, until a feed clears it" {
+  set_time_limit(300s)
+  tab = open_kitchen()
+
+  // Not every jar flings paste clear. The fourth does.
+  for _ in 0..3 { tab.reload() }
+  tab.click("Race")
+  wait(3.5s)
+  tab.click("Pause")
+  (low, high) = (colors_beside_the_jar(tab, -5.0), colors_beside_the_jar(tab, -75.0))
+  stir(tab, 8)
+  let_go(tab)
+  wait(12s)
+  expect colors_beside_the_jar(tab, -5.0) != low and colors_beside_the_jar(tab, -75.0) == high
+  expect is_all_counted(tab)
+  tab.click("Feed")
+  wait(1s)
+  expect colors_beside_the_jar(tab, -5.0) == low
 }

@@ -8,9 +8,6 @@ pub const floor = -14.0
 pub const rim = -372.0
 pub const corner = 34.0
 
-// Spills go no further along the counter than this.
-pub const counter_reach = 400.0
-
 // The way out from the nearest solid surface, and how far off that is. The distance is negative
 // for a point that's inside the solid.
 pub data Clearance { direction: Point, distance: F64 }

@@ -16,6 +16,11 @@ const gravity = 420.0
 const top_speed = 700.0
 const falling_speed = 420.0
 
+// Past this x, the air slows flung paste, so that it lands within the map that it's drawn from. A
+// hard stop would line the parcels up, one on top of another.
+const free_flight = 220.0
+const air_drag = 8.0
+
 // `hollow` is the radius of the pocket, which follows the count of its gas after a short lag.
 // `strain` is the extra stretch that the player is putting on its walls.
 // `is_exposed` says whether the parcel was next to the open air when that was last mapped.
@@ -58,7 +63,8 @@ pub fn Parcel.gap_to(self, other: Parcel) -> F64 { @at.distance(other.at) - @rad
 pub fn Parcel.fall(edit self, seconds: F64) {
   @velocity.x = @velocity.x.clamp(-top_speed, top_speed)
   @velocity.y = (@velocity.y + gravity * seconds).clamp(-top_speed, falling_speed)
-  @at.x = (@at.x + @velocity.x * seconds).clamp(-jar.counter_reach, jar.counter_reach)
+  if @at.x.abs() > free_flight { @velocity.x *= 1.0 - air_drag * seconds }
+  @at.x += @velocity.x * seconds
   @at.y += @velocity.y * seconds
 }
 
