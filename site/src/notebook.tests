@@ -1,7 +1,7 @@
 import random { Rng }
-import ./batches { aged, fed, leave_until, rest }
+import ./batches { aged, fed, leave_until, rest, round_the_band }
 import ./culture { Flour }
-import ./kitchen { Speed }
+import ./kitchen { Speed, under_way }
 import ./point { Point }
 import ./scorer { Scorer }
 
@@ -113,6 +113,46 @@ test "a batch that's left alone only lifts its lid and spills" {
   var starter = aged(0), notebook = Notebook()
   notebook.follow(edit starter, 1800, hours: 24.0)
   expect notebook.done == Set.of([Deed.lift, Deed.spill])
+}
+
+// The first screen's jar, raced to this many hours since it was fed.
+fn Notebook.race_to(edit self, hours: F64, seed: Int) -> Starter {
+  var starter = under_way(seed)
+  @follow(edit starter, ((hours - 3.0) * 60.0).to_int_clamped(), hours: hours - 3.0)
+  starter
+}
+
+fn Notebook.has_let_it_rise(self) -> Bool { @done.has(:lift) or @done.has(:spill) }
+
+fn Notebook.circle(edit self, edit starter: Starter) {
+  starter.hand.press()
+  for moment in 0..480 {
+    starter.hand.aim_at(round_the_band(moment))
+    @follow(edit starter, 1)
+  }
+
+  starter.hand.release()
+}
+
+test "drumming at six hours doesn't count as letting it lift its lid" {
+  set_time_limit(300s)
+  var notebook = Notebook(), starter = notebook.race_to(6.0, each(1..=3)), was_lifted = false
+  for moment in 0..600 + 720 {
+    if moment < 600 and moment % 15 == 0 { starter.thump() }
+    notebook.follow(edit starter, 1)
+    if starter.is_lifting_lid() { was_lifted = true }
+  }
+
+  expect was_lifted and not notebook.has_let_it_rise()
+}
+
+test "a splash that slides past the band doesn't count as letting it creep down" {
+  set_time_limit(300s)
+  var notebook = Notebook(), starter = notebook.race_to(5.5, each(11, 17))
+  notebook.circle(edit starter)
+  notebook.follow(edit starter, 720)
+  expect max(starter.smears.left, starter.smears.right) > -177.0
+  expect not notebook.has_let_it_rise()
 }
 
 test "a thump only counts if it breaks enough walls" {
