@@ -155,6 +155,29 @@ test "a splash that slides past the band doesn't count as letting it creep down"
   expect not notebook.has_let_it_rise()
 }
 
+// The twin has the same hours and is left alone, so it shows how far the batch has really risen.
+test "while a batch would be below the rim if left alone, no play earns either deed for rising" {
+  set_time_limit(600s)
+  seed = each(1..=12)
+  var dice = random.new(seed), notebook = Notebook()
+  var starter = notebook.race_to(5.0 + 1.7 * dice.float(), seed), twin = copy starter
+  hours = [0.0, 0.0, 0.15][seed % 3] * tick
+  starter.hand.tool = if seed % 4 == 0 { :spoon } else { :finger }
+  for moment in 0..900 {
+    if hours > 0.0 { twin.step(hours) }
+    if twin.rise() >= 2.15 { break }
+    match dice.below(200) {
+      0..=9 => if seed % 2 == 1 { starter.thump() }
+      10..=15 => if moment < 600 { starter.hand.press() }
+      16..=17 => starter.hand.release()
+      else => if starter.hand.is_down { starter.hand.aim_at(round_the_band(moment)) }
+    }
+
+    notebook.follow(edit starter, 1, hours: hours)
+    expect not notebook.has_let_it_rise()
+  }
+}
+
 test "a thump only counts if it breaks enough walls" {
   (hours, counts) = each((3, false), (7, true))
   var starter = aged(hours), notebook = Notebook()
