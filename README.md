@@ -66,7 +66,7 @@ The proofs take three things as given, which are only tested: when the hand is p
 
 **No pocket outlasts a feed, and a feed makes no gas and loses none.** It's proved that a feed empties every pocket, and that the escaped gas rises by just what was trapped, plus 600 parts in 850 of the dissolved gas. It's also proved that the press moves no paste but the discard, and that a feed during a pour changes nothing. It's only tested that the pockets shrink in the picture, none forms until hours pass, and no wall breaks.
 
-**Whatever the hand does, a pour ends up in the jar and earns no mischief.** It's proved that during a pour the hand is out of the paste and keeps no click for later, that the paste is moved with no tool in its way, and that no prod or stir is scored. Where the paste lands, its height, and the rest of the mischief are only tested, with random moves, clicks, holds and drumming.
+**Whatever the hand does, a pour ends up in the jar and earns no mischief.** It's proved that during a pour the hand is out of the paste and keeps no click for later, that the paste is moved with no tool in its way, and that no tick of it earns a deed, leaving aside the thump's. That one, where the paste lands and its height are only tested, with random moves, clicks, holds and drumming.
 
 **The page keeps one jar, and its count never starts over.** That's only tested. A test presses every button that it finds on the page, and tries each key and gesture, before, during and after a pour. None may lower the gas made or the gas escaped.
 
@@ -83,6 +83,12 @@ In the yeast's turn, pockets take in dissolved gas and leak some back. It's prov
 It's proved that a stir is never ticked off with less, and that its count starts from nothing and gains just what's reported as vented while the spoon is in and moving. It's also proved that a pour or a change of tool cancels a stir, and that a spoon's own sinking isn't a move. The rest is only tested: the report, the gas at the start, which gestures are moves, the wait for letting go, and that an earned stir does get ticked off.
 
 **A thump is scored by the walls that fail while the jar shakes,** which is for 0.4 seconds. It's proved that it takes a count of 30, and that the count gains nothing while a finger or a spoon is pushed into the paste. The counting is otherwise only tested, including that it skips the tick in which the hand lets go. Walls that the yeast would have broken in that moment anyway may still count, and so may those that go as the paste settles after a stir.
+
+**A batch that hasn't risen to the rim earns neither "Let it…" deed.** It has risen once its top is at the rim, on average, while its pockets hold enough gas to keep it there. That's 16,000 units, and 30 more for each of the 850 parcels that has been spilled. Throwing adds no gas. From then until the next feed, both deeds can be earned at any speed, and any spill counts, even an earlier one.
+
+The limit is that jars really reach the rim with anything from about 15,300 to 16,500 units. So one that's a few minutes short of the rim may count if it's thrown there, and one that has only just reached it may not count yet. If it's at its peak, as rye can be in a mild kitchen, it may never count.
+
+It's proved that a batch counts as risen just by that rule, and that each deed is ticked off just when a risen batch lifts its lid, or has a smear past the band. Measuring the top, the spills, the lift and the smear is only tested. So is that the rule tells rising from throwing, for which random play is compared with an untouched twin of the jar.
 
 **A loaf's holes are exactly the pockets that were baked.** It's proved that they're the discard's pockets, less the spills, one for one and unit for unit, that their gas has left the jar and is counted as escaped, and that the loaf has the old batch's flour, age and hours. Nothing has a way to change a loaf afterwards, and it's proved that the shelf moves loaves along unchanged. That a saved loaf reads back the same, and that the page shows and draws it truly, are only tested.
 

@@ -24,6 +24,11 @@ const least_dent = 30.0
 const settling_time = 0.5
 const patience = 5.0
 
+// It takes about this many units of gas to hold the paste up at the rim, and more for each parcel
+// that's been spilled.
+const gas_at_the_rim = 16_000
+const gas_for_a_spill = 30
+
 // One push into the paste. `trapped` and `surface` are from when the hand went in, and `age` and
 // `kept`, the share of that gas that was left, are from when it let go. `dent` is how far the paste
 // is below `surface` now, at its lowest. `stirred_out` is the gas that has been vented while the
@@ -40,12 +45,14 @@ data Dip {
   seconds_out: F64 = 0.0,
 }
 
-// `walls_broken` is the latest thump's count. `was_hand_in` is from the tick before.
+// `walls_broken` is the latest thump's count. `was_hand_in` is from the tick before. `has_risen`
+// says whether the batch has risen to the rim since it was fed.
 pub type Notebook {
   pub readonly done: Set<Deed> = Set(),
   dip: Dip? = none,
   walls_broken: Int = 0,
   was_hand_in: Bool = false,
+  has_risen: Bool = false,
 }
 
 pub fn Notebook.new() -> Notebook { Notebook {} }
@@ -55,6 +62,22 @@ pub fn Notebook.watch(edit self, starter: Starter) {
   // A bounce, a cave-in or a stir is ticked off only for a dip that has earned it.
   claim every deed in [Deed.bounce, Deed.cave_in, Deed.knock_back] {
     if @done.has(deed) and not (old @done).has(deed) { @dip is some(dip) and dip.deed() == deed }
+  }
+
+  // A batch has risen from when it's first at the rim on its own gas, until it's fed.
+  spec is_held_up = starter.gas.trapped() >= 16_000 + 30 * starter.paste.spilled()
+  claim @has_risen
+    == (not starter.is_being_fed()
+      and (old @has_risen or (is_held_up and starter.level() <= -372.0)))
+
+  // Only a batch that has risen earns the deeds for letting it, and it earns them whenever it can.
+  spec has_crept = max(starter.smears.left, starter.smears.right) > -177.0
+  claim @done.has(:lift) == ((old @done).has(:lift) or (@has_risen and starter.is_lifting_lid()))
+  claim @done.has(:spill) == ((old @done).has(:spill) or (@has_risen and has_crept))
+
+  // A pour earns nothing. That leaves out the thump's deed, which takes walls to break.
+  claim if starter.is_being_fed() {
+    every deed: Deed { deed == :rattle or @done.has(deed) == (old @done).has(deed) }
   }
 
   // Only a bake earns the deeds for loaves.
@@ -89,8 +112,12 @@ pub fn Notebook.watch(edit self, starter: Starter) {
   if starter.events.has(:touched) { @begin_dip(starter) }
   @count_walls(starter)
   if @walls_broken >= 30 { @done.add(:rattle) }
-  if starter.is_lifting_lid() { @done.add(:lift) }
-  if max(starter.smears.left, starter.smears.right) > jar.floor - flat_depth { @done.add(:spill) }
+
+  @has_risen = not starter.is_being_fed() and (@has_risen or is_risen_to_the_rim(starter))
+  if @has_risen {
+    if starter.is_lifting_lid() { @done.add(:lift) }
+    if max(starter.smears.left, starter.smears.right) > jar.floor - flat_depth { @done.add(:spill) }
+  }
 
   if @dip?.tool != starter.hand.tool { @dip = none }
   if starter.is_being_fed() or starter.hand.has_stood_aside { @dip = none }
@@ -114,6 +141,12 @@ pub fn Notebook.note_bake(edit self, loaf: Loaf) {
     :mouse_hole => @done.add(:mouse_hole)
     else => {}
   }
+}
+
+// Throwing can get paste to the rim too, but it adds no gas.
+fn is_risen_to_the_rim(starter: Starter) -> Bool {
+  starter.gas.trapped() >= gas_at_the_rim + gas_for_a_spill * starter.paste.spilled()
+    and starter.level() <= jar.rim
 }
 
 // Walls fail before the hand moves, so in the tick when it lets go, they still bear its strain.

@@ -134,16 +134,22 @@ fn Notebook.circle(edit self, edit starter: Starter) {
   starter.hand.release()
 }
 
-test "drumming at six hours doesn't count as letting it lift its lid" {
-  set_time_limit(300s)
-  var notebook = Notebook(), starter = notebook.race_to(6.0, each(1..=3)), was_lifted = false
+// Thumps forty times in ten seconds, and waits for twelve. It returns whether paste lifted the lid.
+fn Notebook.drum(edit self, edit starter: Starter) -> Bool {
+  var was_lifted = false
   for moment in 0..600 + 720 {
     if moment < 600 and moment % 15 == 0 { starter.thump() }
-    notebook.follow(edit starter, 1)
+    @follow(edit starter, 1)
     if starter.is_lifting_lid() { was_lifted = true }
   }
 
-  expect was_lifted and not notebook.has_let_it_rise()
+  was_lifted
+}
+
+test "drumming at six hours doesn't count as letting it lift its lid" {
+  set_time_limit(300s)
+  var notebook = Notebook(), starter = notebook.race_to(6.0, each(1..=3))
+  expect notebook.drum(edit starter) and not notebook.has_let_it_rise()
 }
 
 test "a splash that slides past the band doesn't count as letting it creep down" {
@@ -176,6 +182,42 @@ test "while a batch would be below the rim if left alone, no play earns either d
     notebook.follow(edit starter, 1, hours: hours)
     expect not notebook.has_let_it_rise()
   }
+}
+
+test "left alone, it lifts its lid at about seven and a half hours, and then creeps down" {
+  set_time_limit(600s)
+  (speed, crept_by) = each((Speed.slow, 11.0), (Speed.fast, 14.0), (Speed.racing, 20.0))
+  var starter = under_way(each(2, 3)), notebook = Notebook(), was_lifted = false
+  while not notebook.done.has(:spill) {
+    notebook.follow(edit starter, 1, hours: speed.hours_a_second * tick)
+    if starter.is_lifting_lid() { was_lifted = true }
+    expect notebook.done.has(:lift) == was_lifted
+    expect starter.culture.hours.is_near(7.5, 0.4) or was_lifted == (starter.culture.hours > 7.5)
+    expect starter.culture.hours < crept_by
+  }
+}
+
+test "a batch that has risen can creep down at Pause" {
+  set_time_limit(300s)
+  var notebook = Notebook(), starter = notebook.race_to(12.0, each(2, 3))
+  expect notebook.done == Set.of([Deed.lift])
+  notebook.follow(edit starter, 720)
+  expect notebook.done == Set.of([Deed.lift, Deed.spill])
+}
+
+test "a batch that was splashed about earns both deeds once it has risen, and a feed starts over" {
+  set_time_limit(300s)
+  var notebook = Notebook(), starter = notebook.race_to(5.5, 11)
+  notebook.circle(edit starter)
+  notebook.follow(edit starter, 720)
+  notebook.follow(edit starter, 750, hours: 5.0)
+  expect notebook.done.has(:lift) and notebook.done.has(:spill)
+
+  notebook.done = Set()
+  starter.feed(:white)
+  notebook.follow(edit starter, 204)
+  while starter.rise() < 2.05 { notebook.follow(edit starter, 1, hours: tick) }
+  expect notebook.drum(edit starter) and not notebook.has_let_it_rise()
 }
 
 test "a thump only counts if it breaks enough walls" {
