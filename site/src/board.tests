@@ -298,3 +298,37 @@ test "two tabs fill one shelf, and neither changes the other's open loaf" {
   expect shelved(first) == ["Loaf 1: Brick, {words(second)[4]}", "Loaf 2: Brick, {shown[4]}"]
   expect shelved(second) == shelved(first) and words(first) == shown
 }
+
+fn hold(tab: BrowserTab, key: Str, seconds: Int) {
+  tab.key_down(key)
+  for _ in 0..seconds * 4 {
+    wait(250ms)
+    tab.key_repeat(key)
+  }
+
+  tab.key_up(key)
+}
+
+test "holding B bakes one loaf, or none if it's pressed during a pour" {
+  set_time_limit(300s)
+  tab = open_kitchen()
+  skip(tab, 2)
+  tab.click("Bake")
+  dense = words(tab)[4]
+  finish_pouring(tab)
+  hold(tab, "b", 16)
+  expect shelved(tab) == ["Loaf 1: Brick, 0 units", "Loaf 2: Dense loaf, {dense}"]
+  tab.press("b")
+  expect shelved(tab).size == 3
+  wait(1s)
+  hold(tab, "b", 8)
+  expect shelved(tab).size == 3
+}
+
+test "holding F feeds once" {
+  set_time_limit(180s)
+  tab = open_kitchen()
+  tab.click("Pause")
+  hold(tab, "f", 8)
+  expect 620 <= number(tab, "Dissolved") <= 640
+}
