@@ -332,3 +332,58 @@ test "holding F feeds once" {
   hold(tab, "f", 8)
   expect 620 <= number(tab, "Dissolved") <= 640
 }
+
+// The feeds and bakes since the first screen, at Pause. Each leaves 250 parts in 850 dissolved.
+fn feeds_since(tab: BrowserTab, dissolved: Int) -> Int {
+  var left = dissolved, feeds = 0
+  while left > number(tab, "Dissolved") {
+    left -= left * 600 / 850
+    feeds += 1
+  }
+
+  feeds
+}
+
+// here.
+test "any key that feeds or bakes does so once for a press, and never for one begun in a pour" {
+  set_time_limit(600s)
+  (focus, key, loaves) = each(
+    ("Thump", "f", 0),
+    ("Thump", "b", 1),
+    ("Feed", "enter", 0),
+    ("Feed", "space", 0),
+    ("Bake", "enter", 1),
+    ("Bake", "space", 1),
+  )
+
+  tab = open_kitchen()
+  tab.click("Pause")
+  dissolved = number(tab, "Dissolved")
+  tab.focus(focus)
+  hold(tab, key, 4)
+  expect (feeds_since(tab, dissolved), shelved(tab).size) == (1, loaves)
+
+  // Space presses a button as it's let go, so that pour has only just begun.
+  if key != "space" { tab.press("f") }
+  feeds = feeds_since(tab, dissolved)
+  expect tab.is_visible("Being fed")
+  hold(tab, key, 4)
+  expect (feeds_since(tab, dissolved), shelved(tab).size) == (feeds, loaves)
+  tab.press(key)
+  expect (feeds_since(tab, dissolved), shelved(tab).size) == (feeds + 1, 2 * loaves)
+}
+
+test "a held T still drums" {
+  set_time_limit(180s)
+  tab = open_kitchen()
+  skip(tab, 3)
+  tab.key_down("t")
+  wait(2s)
+  before = number(tab, "Pockets")
+  for _ in 0..4 {
+    tab.key_repeat("t")
+    wait(400ms)
+  }
+
+  expect number(tab, "Pockets") < before - 5
+}
