@@ -23,7 +23,7 @@ It's written in Stet, whose pages are experimental. It has only been tried in Ch
 - **Kitchen** sets the warmth. A cool jar is slower, and keeps more of its gas dissolved.
 - **Sound** mutes the page at once. If the browser suspends the sound, the next click, tap or key resumes it, unless it's muted.
 
-The keys are P, S, T, F and B, and Escape closes a loaf. With the focus on the jar, the arrows move your hand and Space pushes it in. Only the shelf is saved, so a reload brings a new jar, count and list of mischief.
+The keys are P, S, T, F and B, and Escape closes a loaf. One press of a key feeds or bakes once at most, however long it's held, and not at all if it begins during a pour. With the focus on the jar, the arrows move your hand and Space pushes it in. Only the shelf is saved, so a reload brings a new jar, count and list of mischief.
 
 ## Feeding
 
@@ -111,7 +111,7 @@ It's proved that a batch counts as risen just by that rule, and that each deed i
 - Lifting the lid and spilling, with white and wholemeal in a mild kitchen and rye in a warm one, and that no quickly repeated move empties the jar. All of the motion is tried on a few fixed seeds, and the size of a cave-in varies from jar to jar.
 - That flung paste lies in a blob. After twelve seconds, no heap that's clear of the jar is over twice as tall as it's wide, unless it's lower than a quarter of the band's height. That's tried on stirred jars, and on lumps that are thrown at random.
 - The yeast, the page's words and figures, the rest of the list of mischief, and the shapes of the pockets.
-- The pointer, touch and the keyboard, including gestures that are interrupted, and that the controls fit windows from 320 pixels wide.
+- The pointer, touch and the keyboard, including gestures that are interrupted and keys that are held, and that the controls fit windows from 320 pixels wide.
 
 Tests read only a few pixels of the pictures. They run the sounds, and see the page ask to resume them, but nobody has listened to them. They see the verdict put in a status region, but no screen reader has been tried. The physics is tuned to be fun, and isn't a guide to baking.
 

@@ -54,8 +54,8 @@ fn hear_key(event: KeyEvent) {
     :prod => kitchen.pick_up(:finger)
     :stir => kitchen.pick_up(:spoon)
     :thump => kitchen.thump()
-    :feed => kitchen.feed()
-    :bake => kitchen.bake()
+    :feed => if not event.repeat { kitchen.feed() }
+    :bake => if not event.repeat { kitchen.bake() }
     :close => board.put_away()
   }
 }

@@ -16,14 +16,23 @@ pub view Tools() {
       }
     </div>
     <button on.click={kitchen.thump()}><Icon name={icons.hand_fist}/>"Thump"</button>
-    // A button that's really disabled would lose the focus.
-    <button aria-disabled={kitchen.starter.is_being_fed()} on.click={kitchen.feed()}>
-      <Icon name={icons.wheat}/>"Feed"
-    </button>
-    <button aria-disabled={kitchen.starter.is_being_fed()} on.click={kitchen.bake()}>
-      <Icon name={icons.flame}/>"Bake"
-    </button>
+    <PourButton on.click={kitchen.feed()}><Icon name={icons.wheat}/>"Feed"</PourButton>
+    <PourButton on.click={kitchen.bake()}><Icon name={icons.flame}/>"Bake"</PourButton>
   </div>
+}
+
+// A button that starts a pour, and is unavailable during one. If it were really disabled, it would
+// lose the focus.
+view PourButton(children: view(), ...button) {
+  // Space presses a button as it's let go, which may be after the pour that it went down in.
+  fn screen_space(event: KeyEvent) {
+    is_refused = event.repeat or kitchen.starter.is_being_fed()
+    if event.key == " " and is_refused { event.prevent_default() }
+  }
+
+  <button aria-disabled={kitchen.starter.is_being_fed()} on.keydown={screen_space(event)} ...>
+    children()
+  </button>
 }
 
 pub view SoundSwitch() {
