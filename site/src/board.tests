@@ -219,6 +219,24 @@ fn stock(tab: BrowserTab, loaves: [Loaf]) {
   tab.store(:local, "shelf", json.encode(stocked))
 }
 
+const mouse_hole_advice = "Its pockets ran together. Age does that, and so does bothering."
+
+test "a saved mouse hole blames nobody, and its advice can be read whole on a small phone" {
+  set_time_limit(180s)
+  tab = open_kitchen()
+  tab.resize(320, each(480, 568, 700))
+  saved = `{"recent":[{"flour":"wholemeal","age":"ripe","hours":6.9,"holes":[9000,4000]}]}`
+  tab.store(:local, "shelf", saved)
+  tab.reload()
+  tab.click(css(".recent"))
+  wait(1s)
+  expect words(tab)[..2] == ["Mouse hole", mouse_hole_advice]
+  expect announced(tab) == ["Mouse hole. {mouse_hole_advice}"]
+  (board, advice) = (tab.bounding_box(css(".board")), tab.bounding_box(css(".board p")))
+  expect not tab.overflows_horizontally(css(".board, .board p"))
+  expect 0.0 <= board.y <= advice.y and advice.y + advice.height <= board.y + board.height
+}
+
 test "a loaf's figures and holes are shown as they were saved, in its own flour's color" {
   set_time_limit(180s)
   tab = open_kitchen()
@@ -227,7 +245,7 @@ test "a loaf's figures and holes are shown as they were saved, in its own flour'
   var brightness = 256
   for i, loaf in loaves {
     tab.click(css(".recent:nth-child({3 - i})"))
-    expect words(tab)[..2] == ["Mouse hole", "Somebody has been bothering this one."]
+    expect words(tab)[..2] == ["Mouse hole", mouse_hole_advice]
     expect words(tab)[2..] == [loaf.flour.label, "6h 30m", "8,201 units", "5", "4,000 units"]
 
     // No hole comes this near the crust.

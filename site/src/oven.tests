@@ -119,3 +119,17 @@ test "a ripe batch earns a prize if it's left alone, and can be thumped into a m
   notebook.note_bake(bake(edit starter, :white) else panic("no loaf"))
   expect notebook.done == Set.of([deed])
 }
+
+test "age alone can make a mouse hole, and its advice says so" {
+  set_time_limit(120s)
+  var starter = under_way(each(3, 6))
+  starter.feed(:wholemeal)
+  starter.warmth = :warm
+  while starter.is_being_fed() { starter.step(0.0) }
+
+  // This is the last of its ripe hours.
+  while starter.culture.freshness > 0.37 { starter.step(0.4 * tick) }
+  loaf = bake(edit starter, :white) else panic("no loaf")
+  expect loaf.verdict() == :mouse_hole
+  expect loaf.verdict().advice == "Its pockets ran together. Age does that, and so does bothering."
+}
