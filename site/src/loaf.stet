@@ -6,7 +6,7 @@ import ./paste { parcel_count }
 pub table Verdict | title: Str     | advice: Str {
   brick           | "Brick"        | "Hardly any gas went in."
   pancake         | "Sour pancake" | "Acid had eaten its walls. Bake sooner."
-  mouse_hole      | "Mouse hole"   | "Somebody has been bothering this one."
+  mouse_hole      | "Mouse hole"   | "Its pockets ran together. Age does that, and so does bothering."
   prize           | "Prize loaf"   | "Ripe, and full of gas."
   good            | "Good loaf"    | "A prize takes a ripe batch and 12,000 units."
   dense           | "Dense loaf"   | "It needed more gas."
