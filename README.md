@@ -14,7 +14,6 @@ It's written in Stet, whose pages are experimental. It has only been tried in Ch
 
 - **Prod:** press on the jar. Hold and drag to push further.
 - **Stir:** take the spoon, and drag it round the jar.
-- **Spills** that are flung clear of the jar land beside it, and lie in a blob. Their gas is still counted, they aren't baked, and a feed clears them.
 - **Thump:** press the button, or the counter. Quick thumps each throw the paste less far, so drumming can't empty the jar.
 - **Feed:** swap most of the batch for fresh paste, and knock back the rest. Coarser flour works faster, and has weaker walls, but any flour springs back while it's young.
 - **Bake:** a feed whose discard goes to the oven. During a pour, Feed and Bake are unavailable, but keep the focus.
@@ -22,6 +21,8 @@ It's written in Stet, whose pages are experimental. It has only been tried in Ch
 - **Hours** sets how fast the yeast lives. Pausing stops only the yeast, so you can poke at leisure.
 - **Kitchen** sets the warmth. A cool jar is slower, and keeps more of its gas dissolved.
 - **Sound** mutes the page at once. If the browser suspends the sound, the next click, tap or key resumes it, unless it's muted.
+
+Paste that's flung out of the jar lies in a blob on the counter. It's a spill like any other, so its gas is counted, it isn't baked, and a feed clears it.
 
 The keys are P, S, T, F and B, and Escape closes a loaf. One press of a key feeds or bakes once at most, however long it's held, and not at all if it begins during a pour. With the focus on the jar, the arrows move your hand and Space pushes it in. Only the shelf is saved, so a reload brings a new jar, count and list of mischief.
 
@@ -34,7 +35,7 @@ Feed and Bake both knock back the paste that stays in the jar, so no pocket outl
 - Once the pour has settled, the paste lies about level at the rubber band, until rising makes it uneven again.
 - The hand stands aside until the pour ends, so all of it lands in the jar. A click during a pour does nothing. A hand that's still held down at the end goes back in, but that push earns no bounce, cave-in or stir. It may leave the surface uneven, and so may drumming.
 - Knocking back breaks no walls, and a pour earns no mischief.
-- Rye leaks the most, so from flat it takes a warm kitchen to lift its lid. In a mild one it stops at about 2.2×.
+- Not every batch is meant to lift its lid. Rye leaks the most, and needn't in a mild kitchen, where it stops at about 2.2×. No flour need in a cool one.
 
 ## Loaves
 
@@ -49,6 +50,7 @@ All of the discard is baked, including paste above the rim, except for spills, w
 | Good loaf | It has 8,000 units or more |
 | Dense loaf | Otherwise |
 
+- Pockets run together with age as well as with bothering, so an untouched batch can be a Mouse hole, and its advice says so.
 - While a batch is ripe and lifting its lid, the advice is to bake it now.
 - More gas makes a loaf taller, though a pancake slumps, and the batch's own flour colors the crumb. Every hole is drawn inside the crust, overlapping no other, with an area in proportion to its gas. Where a hole lies has nothing to do with where its pocket was.
 - While a loaf is open no hours pass, but the pour goes on and the controls work. It sits beside the jar in a wide window, and covers the jar in a narrow one. Opening it leaves the focus where it was, and Close or Escape gives the focus back to whatever last had it outside the loaf.
@@ -66,7 +68,7 @@ The proofs take three things as given, which are only tested: when the hand is p
 
 **No pocket outlasts a feed, and a feed makes no gas and loses none.** It's proved that a feed empties every pocket, and that the escaped gas rises by just what was trapped, plus 600 parts in 850 of the dissolved gas. It's also proved that the press moves no paste but the discard, and that a feed during a pour changes nothing. It's only tested that the pockets shrink in the picture, none forms until hours pass, and no wall breaks.
 
-**Whatever the hand does, a pour ends up in the jar and earns no mischief.** It's proved that during a pour the hand is out of the paste and keeps no click for later, that the paste is moved with no tool in its way, and that no tick of it earns a deed, leaving aside the thump's. That one, where the paste lands and its height are only tested, with random moves, clicks, holds and drumming.
+**Whatever the hand does, a pour ends up in the jar and earns no mischief.** It's proved that during a pour the hand is out of the paste and keeps no click for later, that the paste is moved with no tool in its way, and that no deed is ticked off while it lasts, leaving aside the thump's and a bake's own. The thump's deed, where the paste lands and its height are only tested, with random moves, clicks, holds and drumming.
 
 **The page keeps one jar, and its count never starts over.** That's only tested. A test presses every button that it finds on the page, and tries each key and gesture, before, during and after a pour. None may lower the gas made or the gas escaped.
 
@@ -106,7 +108,7 @@ It's proved that a batch counts as risen just by that rule, and that each deed i
 - What feeds the score. A scorer with its own code follows random play at each speed, and expects the exact count for a stir and a thump after each tick. That the page scores every tick is only tested too.
 - That a young batch springs back, and an old one caves in, with each of the three flours. Five seconds after a click, a young batch usually keeps about an eighth of its dent, and seldom over a quarter. A finger that's held down can leave about a third.
 - That a pour lies level at the rubber band, unless the hand is held down or the counter is drummed. Five seconds later, the surface's highest and lowest points usually differ by a tenth of the depth at the band, and the tests allow a quarter. At Race five hours have passed by then, so it's checked as the pour ends.
-- That later batches of white flour rise without caves, and bake into Prize loaves if they're left alone. Late in its ripe hours, an untouched batch may still give a Good loaf or a Mouse hole.
+- That later batches of white flour rise without caves, and bake into Prize loaves if they're left alone and baked as they turn ripe.
 - The layout of a loaf's holes, which is checked from their corners by separate code, for real loaves, random ones and extremes.
 - Lifting the lid and spilling, with white and wholemeal in a mild kitchen and rye in a warm one, and that no quickly repeated move empties the jar. All of the motion is tried on a few fixed seeds, and the size of a cave-in varies from jar to jar.
 - That flung paste lies in a blob. After twelve seconds, no heap that's clear of the jar is over twice as tall as it's wide, unless it's lower than a quarter of the band's height. That's tried on stirred jars, and on lumps that are thrown at random.
@@ -122,7 +124,7 @@ The paste is 850 soft, sticky discs, tied by strands of gluten. Any of them can 
 | Part | Files |
 |-|-|
 | The rules | gas, walls, probe, and starter, which ties everything together |
-| What judges them | rules, for the claims, and referee.tests, geometry.tests and scorer.tests |
+| What judges them | rules, for the claims, and referee.tests, geometry.tests, scorer.tests and spills.tests |
 | The yeast | culture, foam |
 | The physics | parcel, strands, paste, lid, hand, jar, air |
 | Baking | oven, loaf, shelf |

@@ -682,3 +682,18 @@ test "in a wide window, flung paste is drawn lying low on the counter, until a f
   wait(1s)
   expect colors_beside_the_jar(tab, -5.0) == low
 }
+
+test "drumming below the rim isn't ticked off as letting it rise, but rising afterward is" {
+  set_time_limit(300s)
+  tab = open_kitchen()
+  skip(tab, 3)
+  for _ in 0..40 {
+    tab.press("t")
+    wait(250ms)
+  }
+
+  wait(2s)
+  expect not tab.texts(css(".done .deed")).any(deed => deed.starts_with("Let it"))
+  skip(tab, 3)
+  expect is_ticked_off(tab, "Let it lift its lid")
+}
