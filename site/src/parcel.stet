@@ -17,9 +17,10 @@ const top_speed = 700.0
 const falling_speed = 420.0
 
 // Past this x, the air slows flung paste, so that it lands within the map that it's drawn from. A
-// hard stop would line the parcels up, one on top of another.
-const free_flight = 220.0
-const air_drag = 8.0
+// hard stop would line the parcels up, one on top of another. Paste that only rises over the rim
+// seldom hangs out this far.
+const free_flight = 260.0
+const air_drag = 14.0
 
 // `hollow` is the radius of the pocket, which follows the count of its gas after a short lag.
 // `strain` is the extra stretch that the player is putting on its walls.
