@@ -24,7 +24,7 @@ It's written in Stet, whose pages are experimental. It has only been tried in Ch
 
 Paste that's flung out of the jar lies in a blob on the counter. It's a spill like any other, so its gas is counted, it isn't baked, and a feed clears it.
 
-The keys are P, S, T, F and B, and Escape closes a loaf. One press of a key feeds or bakes once at most, however long it's held, and not at all if it begins during a pour. With the focus on the jar, the arrows move your hand and Space pushes it in. Only the shelf is saved, so a reload brings a new jar, count and list of mischief.
+The keys are P, S, T, F and B, and Escape closes a loaf. One press of a key feeds or bakes once at most, however long it's held, and not at all if it begins during a pour. A mouse button that's pressed on Bake during a pour, and let go after it, bakes once. With the focus on the jar, the arrows move your hand and Space pushes it in. Only the shelf is saved, so a reload brings a new jar, count and list of mischief.
 
 ## Feeding
 
@@ -35,7 +35,7 @@ Feed and Bake both knock back the paste that stays in the jar, so no pocket outl
 - Once the pour has settled, the paste lies about level at the rubber band, until rising makes it uneven again.
 - The hand stands aside until the pour ends, so all of it lands in the jar. A click during a pour does nothing. A hand that's still held down at the end goes back in, but that push earns no bounce, cave-in or stir. It may leave the surface uneven, and so may drumming.
 - Knocking back breaks no walls, and a pour earns no mischief.
-- Not every batch is meant to lift its lid. Rye leaks the most, and needn't in a mild kitchen, where it stops at about 2.2×. No flour need in a cool one.
+- Not every batch is meant to lift its lid. Rye leaks the most, and needn't in a mild kitchen, where it stops at about 2.2×. No flour need in a cool one. A jar at Race may take a little over 20 hours to creep to the band.
 
 ## Loaves
 
@@ -55,7 +55,7 @@ All of the discard is baked, including paste above the rim, except for spills, w
 - More gas makes a loaf taller, though a pancake slumps, and the batch's own flour colors the crumb. Every hole is drawn inside the crust, overlapping no other, with an area in proportion to its gas. Where a hole lies has nothing to do with where its pocket was.
 - While a loaf is open no hours pass, but the pour goes on and the controls work. It sits beside the jar in a wide window, and covers the jar in a narrow one. Opening it leaves the focus where it was, and Close or Escape gives the focus back to whatever last had it outside the loaf.
 - The best is the Prize loaf with the most gas, or the earlier on a tie, however long ago it was baked.
-- If the saved shelf can't be read, it starts empty. If it can't be saved, the page says so, baking still works, and the new loaves last until a reload. Tabs share one shelf.
+- If the saved shelf can't be read, it starts empty. If it can't be saved, the page says so, baking still works, and the new loaves last until a reload. Tabs share one shelf. If a tab's save fails, and another tab then saves, the first goes on warning, and saves nothing more until it's reloaded.
 - Baking a Prize loaf or a Mouse hole is ticked off as mischief, and opening one never is. A bake cancels a stir or a prod, as a feed does.
 
 ## The rules, and what's proved
