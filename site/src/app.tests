@@ -1,57 +1,11 @@
-import math { tau }
-import test_tabs { BrowserTab, TestColor, becomes_true, css, open_blank_tab, wait }
+import test_tabs { BrowserTab, TestColor, css, wait }
 import ./point { Point }
+import ./page_tests/helpers {
+  all_figures, click_at, color_at, condition, figure, finish_pouring, is_all_counted, let_go,
+  middle, mischief_count, number, open_kitchen, point_at, shows_paste, skip, stir, ticked_off,
+}
 
 with test_tabs
-
-// In this window the canvas is 700 pixels high, so that a pixel is one of the kitchen's units.
-pub fn open_kitchen(has_touch: Bool = false) -> BrowserTab {
-  tab = open_blank_tab()
-  if has_touch { tab.add_touch_screen() }
-  tab.resize(900, 700)
-  tab.set_frame_rate(20)
-  tab.visit("/")
-  tab
-}
-
-fn middle(tab: BrowserTab) -> F64 { tab.bounding_box(css(".jar")).width / 2.0 }
-
-// The paste and its pockets are warm colors, and the tiles behind them are green.
-fn shows_paste(tab: BrowserTab, x: F64, y: F64) -> Bool {
-  color = tab.color_at(css(".jar"), middle(tab) + x, 600.0 + y)
-  color.r > color.g
-}
-
-pub fn figure(tab: BrowserTab, label: Str) -> Text {
-  place = tab.texts(css(".figures dt")).find_where(text => text.ends_with(label))
-  tab.texts(css(".figures dd"))[place else panic("no such figure")]
-}
-
-pub fn number(tab: BrowserTab, label: Str) -> Int {
-  figure(tab, label).replace(",", "").to_int() else panic("not a number")
-}
-
-pub fn is_all_counted(tab: BrowserTab) -> Bool {
-  total = number(tab, "Dissolved") + number(tab, "Trapped") + number(tab, "Escaped")
-  tab.texts(css(".gas h2 span")) == ["{total.with_commas()} units"]
-}
-
-// At a race, each second is an hour.
-pub fn skip(tab: BrowserTab, hours: Int) {
-  tab.click("Race")
-  wait(1s * hours)
-  tab.click("Pause")
-}
-
-fn point_at(tab: BrowserTab, x: F64, y: F64) {
-  tab.point_at(css(".jar"), middle(tab) + x, 600.0 + y)
-}
-
-pub fn click_at(tab: BrowserTab, x: F64, y: F64) {
-  point_at(tab, x, y)
-  tab.pointer_down()
-  tab.pointer_up()
-}
 
 test "the figures agree with each other, with the bar and with the picture" {
   set_time_limit(180s)
@@ -63,6 +17,10 @@ test "the figures agree with each other, with the bar and with the picture" {
   expect figure(tab, "Since fed") == "5h 00m"
   expect is_all_counted(tab) and 200 < number(tab, "Pockets") < 420
   expect number(tab, "Trapped") > number(tab, "Dissolved") > number(tab, "Escaped") > 0
+
+  for label in ["Pockets", "Dissolved", "Trapped", "Escaped"] {
+    expect figure(tab, label) == number(tab, label).with_commas()
+  }
 
   counts = ["Dissolved", "Trapped", "Escaped"].map(label => F64(number(tab, label)))
   whole_bar = tab.bounding_box(css(".bar")).width
@@ -95,13 +53,13 @@ test "the chosen flour goes in at the next feed, which can't be doubled" {
   tab.click("Pause")
   tab.click("Rye")
   expect figure(tab, "Gluten") == "96%"
-  made = tab.texts(css(".gas h2 span"))
+  made = figure(tab, "Gas made")
   tab.click("Feed")
   expect tab.is_disabled("Feed") and tab.is_visible("Being fed")
   wait(4s)
   expect tab.is_enabled("Feed") and figure(tab, "Since fed") == "0h 00m"
   expect figure(tab, "Gluten") == "65%"
-  expect tab.texts(css(".gas h2 span")) == made and is_all_counted(tab)
+  expect figure(tab, "Gas made") == made and is_all_counted(tab)
 }
 
 test "the paste is drawn rising past the rubber band" {
@@ -265,12 +223,12 @@ test "a prod on the first screen bounces back, and is ticked off" {
   set_time_limit(180s)
   tab = open_kitchen()
   tab.click("Pause")
-  expect tab.texts(css(".mischief h2 span")) == ["0 of 8"]
+  expect mischief_count(tab) == "0 of 8"
   click_at(tab, 0.0, -150.0)
   wait(2s)
   expect shows_paste(tab, 0.0, -190.0)
-  expect tab.texts(css(".done .deed")) == ["Bounce a finger off a young batch"]
-  expect tab.texts(css(".mischief h2 span")) == ["1 of 8"]
+  expect ticked_off(tab) == ["Bounce a finger off a young batch"]
+  expect mischief_count(tab) == "1 of 8"
 }
 
 test "each letter does what the keyboard's list says" {
@@ -294,32 +252,13 @@ test "cool rye is lively but sluggish, until the kitchen is warmed" {
   for label in ["Cool", "Rye", "Feed"] { tab.click(label) }
   wait(3.4s)
   skip(tab, 9)
-  expect tab.texts(css(".condition :is(h2, p)"))
+  expect condition(tab)
     == ["Lively", "It’s sluggish in the cool, and may not reach its lid. Try a warmer kitchen."]
   tab.click("Mild")
-  expect tab.texts(css(".condition :is(h2, p)"))
-    == ["Lively", "Its walls are stretching thin. Could you leave it alone?"]
+  expect condition(tab) == ["Lively", "Its walls are stretching thin. Could you leave it alone?"]
 }
 
 const stir_deed = "Stir half the gas out in one go"
-
-pub fn is_ticked_off(tab: BrowserTab, deed: Str) -> Bool { tab.texts(css(".done .deed")).has(deed) }
-
-// Presses, and drags round the jar in wide circles, each of which takes a second and a quarter.
-pub fn stir(tab: BrowserTab, seconds: Int, is_thumped: Bool = false) {
-  for tenth in 0..seconds * 10 {
-    angle = F64(tenth) * tau / 12.5
-    point_at(tab, 100.0 * angle.cos(), 100.0 * angle.sin() - 170.0)
-    if tenth == 0 { tab.pointer_down() }
-    if is_thumped and tenth == seconds * 5 { tab.press("t") }
-    wait(100ms)
-  }
-}
-
-fn let_go(tab: BrowserTab) {
-  tab.pointer_up()
-  wait(200ms)
-}
 
 test "a spoon that's held still while the hours race isn't a stir" {
   set_time_limit(300s)
@@ -330,7 +269,7 @@ test "a spoon that's held still while the hours race isn't a stir" {
   tab.pointer_down()
   wait(22s)
   let_go(tab)
-  expect not is_ticked_off(tab, stir_deed)
+  expect not ticked_off(tab).has(stir_deed)
 }
 
 test "a hard stir is ticked off on letting go, even if the yeast makes up the gas" {
@@ -340,9 +279,9 @@ test "a hard stir is ticked off on letting go, even if the yeast makes up the ga
   tab.click("Stir")
   tab.click(each("Pause", "Fast"))
   stir(tab, 8)
-  expect not is_ticked_off(tab, stir_deed)
+  expect not ticked_off(tab).has(stir_deed)
   let_go(tab)
-  expect is_ticked_off(tab, stir_deed)
+  expect ticked_off(tab).has(stir_deed)
 }
 
 test "arrow keys and a touch can stir, but holding Space or a finger still can't" {
@@ -371,7 +310,7 @@ test "arrow keys and a touch can stir, but holding Space or a finger still can't
   if has_touch { tab.finger_up() } else { tab.key_up("space") }
   wait(200ms)
   expect number(tab, "Trapped") < trapped / 2
-  expect is_ticked_off(tab, stir_deed) == is_moved
+  expect ticked_off(tab).has(stir_deed) == is_moved
 }
 
 test "a thump is ticked off with the hand away, but not in the middle of a stir" {
@@ -382,7 +321,7 @@ test "a thump is ticked off with the hand away, but not in the middle of a stir"
   tab.click("Stir")
   if is_stirring { stir(tab, 2, is_thumped: true) } else { tab.press("t") }
   wait(500ms)
-  expect is_ticked_off(tab, "Break 30 walls with one thump") != is_stirring
+  expect ticked_off(tab).has("Break 30 walls with one thump") != is_stirring
 }
 
 test "Feed keeps the focus through its pour, and does nothing until that's over" {
@@ -430,15 +369,10 @@ test "every control keeps the focus when it's pressed, and when a feed begins un
   }
 }
 
-pub fn gas_made(tab: BrowserTab) -> Int {
-  text = tab.texts(css(".gas h2 span"))[0]
-  text.replace(",", "").replace(" units", "").to_int() else panic("not a number")
-}
-
 data Count { made: Int = 0, escaped: Int = 0 }
 
 fn Count.expect_no_fall(edit self, tab: BrowserTab) {
-  now = Count { made: gas_made(tab), escaped: number(tab, "Escaped") }
+  now = Count { made: number(tab, "Gas made"), escaped: number(tab, "Escaped") }
   expect now.made >= @made and now.escaped >= @escaped
   self = now
 }
@@ -448,11 +382,11 @@ test "the settings leave the jar as it was, and the speeds only move it on" {
   tab = open_kitchen()
   skip(tab, 3)
   wait(2s)
-  made = gas_made(tab)
+  made = number(tab, "Gas made")
   for label in ["Cool", "Mild", "Warm", "White", "Wholemeal", "Rye", "Prod", "Stir", "Sound"] {
     tab.click(label)
     wait(100ms)
-    expect figure(tab, "Since fed") == "6h 00m" and gas_made(tab) == made
+    expect figure(tab, "Since fed") == "6h 00m" and number(tab, "Gas made") == made
   }
 
   var count = Count { made, escaped: number(tab, "Escaped") }
@@ -506,8 +440,6 @@ fn inputs_of(tab: BrowserTab) -> List<Input> {
   inputs
 }
 
-pub fn finish_pouring(tab: BrowserTab) { expect becomes_true(4s, () => tab.is_enabled("Feed")) }
-
 test "no control, key or gesture lowers the gas made or escaped, before, in or after a pour" {
   set_time_limit(600s)
   tab = open_kitchen(has_touch: true)
@@ -539,10 +471,10 @@ fn has_no_pockets(tab: BrowserTab) -> Bool {
 // Presses Feed, and expects all that was trapped to escape at once, with the dissolved gas that
 // goes.
 fn feed_and_count(tab: BrowserTab) {
-  (made, escaped) = (gas_made(tab), number(tab, "Escaped"))
+  (made, escaped) = (number(tab, "Gas made"), number(tab, "Escaped"))
   (dissolved, trapped) = (number(tab, "Dissolved"), number(tab, "Trapped"))
   tab.click("Feed")
-  expect has_no_pockets(tab) and gas_made(tab) == made
+  expect has_no_pockets(tab) and number(tab, "Gas made") == made
   expect number(tab, "Escaped") == escaped + trapped + dissolved - number(tab, "Dissolved")
 }
 
@@ -554,10 +486,10 @@ test "a feed knocks out every pocket, and the flat paste can be bounced on and f
   feed_and_count(tab)
   expect 620 <= number(tab, "Dissolved") <= 640
   wait(8.4s)
-  expect has_no_pockets(tab) and tab.texts(css(".done .deed")) == []
+  expect has_no_pockets(tab) and ticked_off(tab) == []
   click_at(tab, 0.0, -150.0)
   wait(3s)
-  expect tab.texts(css(".done .deed")) == ["Bounce a finger off a young batch"]
+  expect ticked_off(tab) == ["Bounce a finger off a young batch"]
   feed_and_count(tab)
 }
 
@@ -565,9 +497,7 @@ test "a feed knocks out every pocket, and the flat paste can be bounced on and f
 fn hollows_shown(tab: BrowserTab) -> Int {
   List
     .filled_by(100, i => Point(F64(i % 25) * 8.0 - 96.0, F64(i / 25) * -10.0 - 25.0))
-    .count(at => {
-      tab.color_at(css(".jar"), middle(tab) + at.x, 600.0 + at.y).b < 150
-    })
+    .count(at => color_at(tab, at.x, at.y).b < 150)
 }
 
 test "a ripe batch's pockets are drawn shrinking away, and it wakes up at the rubber band" {
@@ -595,9 +525,9 @@ test "F knocks back a batch that has spilled, and a second F changes no figure" 
   expect has_no_pockets(tab)
   wait(1s)
   expect not [-166.0, 166.0].any(x => shows_paste(tab, x, -300.0))
-  figures = tab.texts(css(".figures dd, .gas h2 span"))
+  figures = all_figures(tab)
   tab.press("f")
-  expect tab.texts(css(".figures dd, .gas h2 span")) == figures
+  expect all_figures(tab) == figures
   wait(7.4s)
   expect figure(tab, "Height") == "1.0×" and has_no_pockets(tab)
 }
@@ -610,18 +540,18 @@ test "a spoon that's held through a feed earns nothing" {
   point_at(tab, 0.0, -170.0)
   tab.pointer_down()
   wait(2s)
-  done = tab.texts(css(".done .deed"))
+  done = ticked_off(tab)
   tab.press("f")
   wait(4s)
   let_go(tab)
   wait(2s)
-  expect has_no_pockets(tab) and tab.texts(css(".done .deed")) == done
+  expect has_no_pockets(tab) and ticked_off(tab) == done
 }
 
 fn expect_a_clean_pour(tab: BrowserTab) {
   finish_pouring(tab)
   wait(5s)
-  expect figure(tab, "Height") == "1.0×" and tab.texts(css(".mischief h2 span")) == ["0 of 8"]
+  expect figure(tab, "Height") == "1.0×" and mischief_count(tab) == "0 of 8"
 }
 
 test "reaching across the jar to feed or bake doesn't spill the pour" {
@@ -645,7 +575,7 @@ test "a click during a pour spills nothing and earns nothing, and a later one st
   expect_a_clean_pour(tab)
   click_at(tab, 0.0, -150.0)
   wait(3s)
-  expect tab.texts(css(".done .deed")) == ["Bounce a finger off a young batch"]
+  expect ticked_off(tab) == ["Bounce a finger off a young batch"]
 }
 
 // The picture on both sides of the jar at one height, in a window that's wide enough to show it
@@ -653,10 +583,9 @@ test "a click during a pour spills nothing and earns nothing, and a later one st
 fn colors_beside_the_jar(tab: BrowserTab, y: F64) -> List<TestColor> {
   tab.resize(1600, 700)
   wait(50ms)
-  center = middle(tab)
   colors = List.filled_by(56, i => {
     x = (200.0 + F64(i / 2) * 8.0) * (if i % 2 == 0 { -1.0 } else { 1.0 })
-    tab.color_at(css(".jar"), center + x, 600.0 + y)
+    color_at(tab, x, y)
   })
 
   tab.resize(900, 700)
@@ -693,7 +622,7 @@ test "drumming below the rim isn't ticked off as letting it rise, but rising aft
   }
 
   wait(2s)
-  expect not tab.texts(css(".done .deed")).any(deed => deed.starts_with("Let it"))
+  expect not ticked_off(tab).any(deed => deed.starts_with("Let it"))
   skip(tab, 3)
-  expect is_ticked_off(tab, "Let it lift its lid")
+  expect ticked_off(tab).has("Let it lift its lid")
 }

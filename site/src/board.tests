@@ -4,33 +4,22 @@ import ./culture { Flour }
 import ./point { Point }
 import ./shelf { Shelf }
 import ./slice
-import ./app {
-  click_at, figure, finish_pouring, gas_made, is_all_counted, is_ticked_off, number, open_kitchen,
-  skip, stir,
+import ./page_tests/helpers {
+  announced, click_at, condition, figure, finish_pouring, is_all_counted, is_loaf_open, loaf_words,
+  mischief_count, number, open_kitchen, shelved, skip, stir, ticked_off,
 }
 
 with test_tabs
-
-fn is_open(tab: BrowserTab) -> Bool { tab.count(css(".board")) == 1 }
-
-// The verdict, its advice and the five figures.
-fn words(tab: BrowserTab) -> List<Text> { tab.texts(css(".board :is(h2, p, dd)")) }
-
-fn units(tab: BrowserTab, label: Str) -> Int {
-  figure(tab, label).replace(",", "").replace(" units", "").to_int() else panic("not a number")
-}
-
-fn announced(tab: BrowserTab) -> List<Text> { tab.texts(css(".stage [role=status] p")) }
 
 test "a bake at once is a brick of the old flour, and neither B nor F works during its pour" {
   set_time_limit(180s)
   tab = open_kitchen()
   for label in ["Pause", "Rye", "Bake"] { tab.click(label) }
-  shown = words(tab)
+  shown = loaf_words(tab)
   expect shown[..4] == ["Brick", "Hardly any gas went in.", "White", "3h 00m"]
   expect tab.texts(css(".board dt")) == ["Flour", "Time since fed", "Gas", "Holes", "Largest hole"]
   expect announced(tab) == ["Brick. Hardly any gas went in."]
-  expect 2200 <= units(tab, "Gas") <= 2600 and 95 <= units(tab, "Holes") <= 120
+  expect 2200 <= number(tab, "Gas") <= 2600 and 95 <= number(tab, "Holes") <= 120
   expect figure(tab, "Gluten") == "65%"
 
   wait(1s)
@@ -41,13 +30,13 @@ test "a bake at once is a brick of the old flour, and neither B nor F works duri
   tab.press_in("Bake", "enter")
   wait(2.6s)
   expect tab.is_enabled("Feed") and tab.is_enabled("Bake") and tab.is_focused("Bake")
-  expect words(tab) == shown
+  expect loaf_words(tab) == shown
     and figure(tab, "Gluten") == "65%"
     and number(tab, "Escaped") == escaped
   expect shelved(tab) == ["Loaf 1: Brick, {shown[4]}"]
 
   tab.press("b")
-  expect words(tab)[..4] == ["Brick", "Hardly any gas went in.", "Rye", "0h 00m"]
+  expect loaf_words(tab)[..4] == ["Brick", "Hardly any gas went in.", "Rye", "0h 00m"]
 }
 
 test "a bake empties every pocket, and only the discard's are in the loaf" {
@@ -60,13 +49,13 @@ test "a bake empties every pocket, and only the discard's are in the loaf" {
 
   skip(tab, hours - 3)
   labels = ["Trapped", "Pockets", "Dissolved", "Escaped"]
-  (before, made) = (labels.map(label => number(tab, label)), gas_made(tab))
+  (before, made) = (labels.map(label => number(tab, label)), number(tab, "Gas made"))
   tab.press("b")
   fall = List.filled_by(4, i => before[i] - number(tab, labels[i]))
-  expect words(tab)[..4] == [title, advice, "White", "{hours}h 00m"]
+  expect loaf_words(tab)[..4] == [title, advice, "White", "{hours}h 00m"]
   expect fall[..2] == before[..2]
-  expect least <= units(tab, "Gas") <= most < fall[0] and units(tab, "Holes") < fall[1]
-  expect -fall[3] == fall[0] + fall[2] and gas_made(tab) == made and is_all_counted(tab)
+  expect least <= number(tab, "Gas") <= most < fall[0] and number(tab, "Holes") < fall[1]
+  expect -fall[3] == fall[0] + fall[2] and number(tab, "Gas made") == made and is_all_counted(tab)
 }
 
 test "no hours pass while a loaf is open, and Escape leaves the focus on Bake" {
@@ -77,9 +66,11 @@ test "no hours pass while a loaf is open, and Escape leaves the focus on Bake" {
   tab.press("tab")
   tab.press("enter")
   wait(6s)
-  expect is_open(tab) and not tab.is_visible("Being fed") and figure(tab, "Since fed") == "0h 00m"
+  expect is_loaf_open(tab)
+    and not tab.is_visible("Being fed")
+    and figure(tab, "Since fed") == "0h 00m"
   tab.press("escape")
-  expect not is_open(tab) and announced(tab) == [] and tab.is_focused("Bake")
+  expect not is_loaf_open(tab) and announced(tab) == [] and tab.is_focused("Bake")
   wait(1s)
   expect figure(tab, "Since fed") == "1h 00m"
 }
@@ -91,12 +82,12 @@ test "however a loaf is put away, the keyboard keeps its place" {
   tab.press("tab")
   expect tab.is_focused("Close")
   tab.press("enter")
-  expect not is_open(tab) and tab.is_focused("Bake")
+  expect not is_loaf_open(tab) and tab.is_focused("Bake")
 
   for (place, way) in [("Pause", "click"), ("Thump", "tap"), ("Rye", "space"), ("Stir", "escape")] {
     finish_pouring(tab)
     tab.press_in(place, "b")
-    expect is_open(tab) and tab.is_focused(place)
+    expect is_loaf_open(tab) and tab.is_focused(place)
     match way {
       "click" => {
         tab.click(css(".board h2"))
@@ -106,7 +97,7 @@ test "however a loaf is put away, the keyboard keeps its place" {
       else => tab.press_in("Close", way)
     }
 
-    expect not is_open(tab) and tab.is_focused(place)
+    expect not is_loaf_open(tab) and tab.is_focused(place)
   }
 }
 
@@ -118,7 +109,7 @@ test "in a wide window, the jar can be prodded beside an open loaf" {
   wait(4s)
   click_at(tab, 0.0, -150.0)
   wait(3s)
-  expect is_open(tab) and is_ticked_off(tab, "Bounce a finger off a young batch")
+  expect is_loaf_open(tab) and ticked_off(tab).has("Bounce a finger off a young batch")
 }
 
 test "a bake cancels a stir" {
@@ -131,7 +122,8 @@ test "a bake cancels a stir" {
   wait(100ms)
   tab.pointer_up()
   wait(4s)
-  expect words(tab)[0] == "Brick" and not is_ticked_off(tab, "Stir half the gas out in one go")
+  expect loaf_words(tab)[0] == "Brick"
+    and not ticked_off(tab).has("Stir half the gas out in one go")
 }
 
 test "in a window of any shape, an open loaf is in sight and leaves the controls free" {
@@ -158,21 +150,13 @@ test "at ten hours the advice is to bake, and that earns a prize" {
   set_time_limit(180s)
   tab = open_kitchen()
   skip(tab, 7)
-  expect tab.texts(css(".condition :is(h2, p)"))
-    == ["Lifting its lid", "It’s ripe, and has run out of jar. Bake it now."]
-  expect not is_ticked_off(tab, "Bake a prize loaf")
+  expect condition(tab) == ["Lifting its lid", "It’s ripe, and has run out of jar. Bake it now."]
+  expect not ticked_off(tab).has("Bake a prize loaf")
   tab.click("Bake")
-  expect words(tab)[..4] == ["Prize loaf", "Ripe, and full of gas.", "White", "10h 00m"]
-  expect 12_900 <= units(tab, "Gas") <= 16_400
-  expect tab.texts(css(".done .deed")) == ["Let it lift its lid", "Bake a prize loaf"]
-  expect tab.texts(css(".mischief h2 span")) == ["2 of 8"]
-}
-
-// What a screen reader calls each loaf on the shelf.
-fn shelved(tab: BrowserTab) -> List<Text> {
-  List.filled_by(tab.count(css(".loaves button")), i => {
-    tab.name_of(css(".loaves > :nth-child({i + 1})"))
-  })
+  expect loaf_words(tab)[..4] == ["Prize loaf", "Ripe, and full of gas.", "White", "10h 00m"]
+  expect 12_900 <= number(tab, "Gas") <= 16_400
+  expect ticked_off(tab) == ["Let it lift its lid", "Bake a prize loaf"]
+  expect mischief_count(tab) == "2 of 8"
 }
 
 // The color of a loaf's picture at a point of its slice, if the picture fills its canvas's width.
@@ -193,24 +177,24 @@ test "the best outlasts five bricks and a reload, and opens as it was without ea
   tab = open_kitchen()
   skip(tab, 7)
   tab.click("Bake")
-  (shown, seen, small) = (words(tab), picture(tab), picture(tab, canvas: ".recent canvas"))
+  (shown, seen, small) = (loaf_words(tab), picture(tab), picture(tab, canvas: ".recent canvas"))
   var expected: List<Text> = ["Best: Prize loaf, {shown[4]}"]
   for place in reverse 1..=5 {
     finish_pouring(tab)
     tab.click("Bake")
-    expected.insert(0, "Loaf {place}: Brick, {words(tab)[4]}")
+    expected.insert(0, "Loaf {place}: Brick, {loaf_words(tab)[4]}")
   }
 
   expect shelved(tab) == expected and picture(tab) != seen
   expect picture(tab, canvas: ".recent:first-child canvas") != small
   tab.reload()
-  expect shelved(tab) == expected and not is_open(tab) and figure(tab, "Since fed") == "3h 00m"
+  expect shelved(tab) == expected and not is_loaf_open(tab) and figure(tab, "Since fed") == "3h 00m"
   expect picture(tab, canvas: ".best canvas") == small
   tab.click(css(".best"))
   wait(1s)
-  expect words(tab) == shown and picture(tab) == seen and figure(tab, "Since fed") == "3h 00m"
+  expect loaf_words(tab) == shown and picture(tab) == seen and figure(tab, "Since fed") == "3h 00m"
   expect announced(tab) == ["Prize loaf. Ripe, and full of gas."]
-  expect tab.texts(css(".mischief h2 span")) == ["0 of 8"]
+  expect mischief_count(tab) == "0 of 8"
 }
 
 fn stock(tab: BrowserTab, loaves: [Loaf]) {
@@ -230,7 +214,7 @@ test "a saved mouse hole blames nobody, and its advice can be read whole on a sm
   tab.reload()
   tab.click(css(".recent"))
   wait(1s)
-  expect words(tab)[..2] == ["Mouse hole", mouse_hole_advice]
+  expect loaf_words(tab)[..2] == ["Mouse hole", mouse_hole_advice]
   expect announced(tab) == ["Mouse hole. {mouse_hole_advice}"]
   (board, advice) = (tab.bounding_box(css(".board")), tab.bounding_box(css(".board p")))
   expect not tab.overflows_horizontally(css(".board, .board p"))
@@ -245,8 +229,8 @@ test "a loaf's figures and holes are shown as they were saved, in its own flour'
   var brightness = 256
   for i, loaf in loaves {
     tab.click(css(".recent:nth-child({3 - i})"))
-    expect words(tab)[..2] == ["Mouse hole", mouse_hole_advice]
-    expect words(tab)[2..] == [loaf.flour.label, "6h 30m", "8,201 units", "5", "4,000 units"]
+    expect loaf_words(tab)[..2] == ["Mouse hole", mouse_hole_advice]
+    expect loaf_words(tab)[2..] == [loaf.flour.label, "6h 30m", "8,201 units", "5", "4,000 units"]
 
     // No hole comes this near the crust.
     crumb = color_in(tab, Point(0.0, -2.0)).g
@@ -258,7 +242,7 @@ test "a loaf's figures and holes are shown as they were saved, in its own flour'
     }
   }
 
-  expect tab.texts(css(".mischief h2 span")) == ["0 of 8"]
+  expect mischief_count(tab) == "0 of 8"
 }
 
 test "on a phone, a tap on the shelf shows its loaf, Close comes back, and no gas moves" {
@@ -277,7 +261,7 @@ test "on a phone, a tap on the shelf shows its loaf, Close comes back, and no ga
   tab.tap("Close")
   wait(1s)
   expect tab.is_focused(css(".best")) and 0.0 <= tab.bounding_box(css(".best")).y <= 524.0
-  expect not is_open(tab) and tab.texts(css(".gas :is(span, dd)")) == count
+  expect not is_loaf_open(tab) and tab.texts(css(".gas :is(span, dd)")) == count
 }
 
 test "a shelf that can't be read starts empty, and is saved again at the next bake" {
@@ -288,7 +272,7 @@ test "a shelf that can't be read starts empty, and is saved again at the next ba
   tab.reload()
   expect shelved(tab) == [] and tab.is_visible("Nothing baked yet.")
   tab.click("Bake")
-  gas = words(tab)[4]
+  gas = loaf_words(tab)[4]
   tab.reload()
   expect shelved(tab) == ["Loaf 1: Brick, {gas}"]
 }
@@ -300,7 +284,7 @@ test "baking still works if the shelf can't be saved" {
   for count in 1..=2 {
     finish_pouring(tab)
     tab.click("Bake")
-    expect words(tab)[0] == "Brick" and shelved(tab).size == count
+    expect loaf_words(tab)[0] == "Brick" and shelved(tab).size == count
   }
 
   expect tab.is_visible("This browser wouldn’t save the shelf.")
@@ -310,11 +294,11 @@ test "two tabs fill one shelf, and neither changes the other's open loaf" {
   set_time_limit(180s)
   (first, second) = (open_kitchen(), open_tab("/"))
   first.click("Bake")
-  shown = words(first)
+  shown = loaf_words(first)
   second.click("Bake")
   wait(100ms)
-  expect shelved(first) == ["Loaf 1: Brick, {words(second)[4]}", "Loaf 2: Brick, {shown[4]}"]
-  expect shelved(second) == shelved(first) and words(first) == shown
+  expect shelved(first) == ["Loaf 1: Brick, {loaf_words(second)[4]}", "Loaf 2: Brick, {shown[4]}"]
+  expect shelved(second) == shelved(first) and loaf_words(first) == shown
 }
 
 fn hold(tab: BrowserTab, key: Str, seconds: Int) {
@@ -332,7 +316,7 @@ test "holding B bakes one loaf, or none if it's pressed during a pour" {
   tab = open_kitchen()
   skip(tab, 2)
   tab.click("Bake")
-  dense = words(tab)[4]
+  dense = loaf_words(tab)[4]
   finish_pouring(tab)
   hold(tab, "b", 16)
   expect shelved(tab) == ["Loaf 1: Brick, 0 units", "Loaf 2: Dense loaf, {dense}"]
@@ -362,7 +346,6 @@ fn feeds_since(tab: BrowserTab, dissolved: Int) -> Int {
   feeds
 }
 
-// here.
 test "any key that feeds or bakes does so once for a press, and never for one begun in a pour" {
   set_time_limit(600s)
   (focus, key, loaves) = each(
