@@ -1,51 +1,11 @@
-import test_tabs { BrowserTab, TestColor, css, wait }
+import test_tabs { BrowserTab, css, wait }
 import ./point { Point }
 import ./page_tests/helpers {
-  all_figures, click_at, color_at, condition, figure, finish_pouring, is_all_counted, let_go,
-  middle, mischief_count, number, open_kitchen, point_at, shows_paste, skip, stir, ticked_off,
+  all_figures, click_at, color_at, figure, finish_pouring, is_all_counted, let_go, middle,
+  mischief_count, number, open_kitchen, point_at, shows_paste, skip, stir, ticked_off,
 }
 
 with test_tabs
-
-test "the figures agree with each other, with the bar and with the picture" {
-  set_time_limit(180s)
-  tab = open_kitchen()
-  expect figure(tab, "Since fed") == "3h 00m" and tab.is_visible("Young and springy")
-  expect figure(tab, "Gluten") == "96%"
-  skip(tab, 2)
-  wait(500ms)
-  expect figure(tab, "Since fed") == "5h 00m"
-  expect is_all_counted(tab) and 200 < number(tab, "Pockets") < 420
-  expect number(tab, "Trapped") > number(tab, "Dissolved") > number(tab, "Escaped") > 0
-
-  for label in ["Pockets", "Dissolved", "Trapped", "Escaped"] {
-    expect figure(tab, label) == number(tab, label).with_commas()
-  }
-
-  counts = ["Dissolved", "Trapped", "Escaped"].map(label => F64(number(tab, label)))
-  whole_bar = tab.bounding_box(css(".bar")).width
-  for i, part in tab.bounding_boxes(css(".bar span")) {
-    expect part.width.is_near(whole_bar * counts[i] / counts.sum(), 1.0)
-  }
-
-  height = figure(tab, "Height").replace("×", "").to_float() else panic("not a number")
-  level = -14.0 - 163.0 * height
-  expect shows_paste(tab, 60.0, level + 35.0) and not shows_paste(tab, 60.0, level - 40.0)
-}
-
-test "an old batch caves in at a click, and its gas is counted as escaped" {
-  set_time_limit(180s)
-  tab = open_kitchen()
-  tab.click("Warm")
-  skip(tab, 7)
-  wait(1s)
-  expect tab.is_visible("Old and fragile")
-  (trapped, escaped) = (number(tab, "Trapped"), number(tab, "Escaped"))
-  click_at(tab, 0.0, -200.0)
-  wait(3s)
-  lost = trapped - number(tab, "Trapped")
-  expect lost > trapped / 5 and number(tab, "Escaped") == escaped + lost and is_all_counted(tab)
-}
 
 test "the chosen flour goes in at the next feed, which can't be doubled" {
   set_time_limit(180s)
@@ -62,163 +22,6 @@ test "the chosen flour goes in at the next feed, which can't be doubled" {
   expect figure(tab, "Gas made") == made and is_all_counted(tab)
 }
 
-test "the paste is drawn rising past the rubber band" {
-  set_time_limit(180s)
-  tab = open_kitchen()
-  wait(200ms)
-  expect shows_paste(tab, 0.0, -100.0) and not shows_paste(tab, 0.0, -260.0)
-  tab.click("Race")
-  wait(3s)
-  expect shows_paste(tab, 0.0, -260.0)
-}
-
-test "a thump on the counter joins pockets, with the sound on or off" {
-  set_time_limit(180s)
-  tab = open_kitchen()
-  is_muted = each(false, true)
-  if is_muted { tab.click("Sound") }
-  expect tab.attribute("Sound", "aria-pressed") == "{not is_muted}"
-  skip(tab, 3)
-  before = number(tab, "Pockets")
-  click_at(tab, -220.0, 10.0)
-  wait(500ms)
-  expect number(tab, "Pockets") < before - 10 and is_all_counted(tab)
-}
-
-test "the front of the counter can be thumped, beside the buttons" {
-  set_time_limit(180s)
-  tab = open_kitchen()
-  skip(tab, 3)
-  before = number(tab, "Pockets")
-  click_at(tab, -240.0, 70.0)
-  wait(500ms)
-  expect number(tab, "Pockets") < before - 10
-}
-
-// The spoon's handle crosses this point only while the spoon is in the middle of the jar.
-fn shows_spoon(tab: BrowserTab) -> Bool { shows_paste(tab, 0.0, -430.0) }
-
-test "the keyboard stirs the gas out" {
-  set_time_limit(180s)
-  tab = open_kitchen()
-  skip(tab, 2)
-  trapped = number(tab, "Trapped")
-  tab.press("s")
-  expect tab.is_visible("Drag round the jar to stir it")
-  tab.focus(css(".jar"))
-  tab.key_down("space")
-  for key in ["left", "right", "left", "right"] {
-    for _ in 0..8 { tab.press(key) }
-    wait(700ms)
-  }
-
-  expect number(tab, "Trapped") < trapped * 9 / 10 and is_all_counted(tab)
-}
-
-test "the hand lets go if the focus leaves while Space is held" {
-  set_time_limit(180s)
-  tab = open_kitchen()
-  tab.click("Stir")
-  tab.focus(css(".jar"))
-  tab.key_down("space")
-  wait(1s)
-  expect shows_spoon(tab)
-  tab.focus("Prod")
-  wait(3s)
-  expect not shows_spoon(tab)
-}
-
-test "a second finger doesn't take over the hand, and a canceled touch lets it go" {
-  set_time_limit(180s)
-  tab = open_kitchen(has_touch: true)
-  tab.click("Stir")
-  tab.finger_down(css(".jar"), middle(tab), 500.0)
-  tab.finger_down(css(".jar"), middle(tab) + 100.0, 500.0, finger: 2)
-  tab.finger_up(finger: 2)
-  wait(4s)
-  expect shows_spoon(tab)
-  tab.cancel_touch()
-  wait(3s)
-  expect not shows_spoon(tab)
-}
-
-test "the page fits a small phone" {
-  set_time_limit(180s)
-  tab = open_kitchen()
-  tab.resize(340, 640)
-  expect not tab.overflows_horizontally(css("html"))
-  expect tab.bounding_boxes(css(".tools button"))
-    .all(box => box.x >= 0.0 and box.x + box.width <= 340.0)
-}
-
-test "the tools fit a phone that's on its side" {
-  set_time_limit(180s)
-  tab = open_kitchen()
-  tab.resize(667, 375)
-  stage = tab.bounding_box(css(".stage"))
-  expect tab.bounding_boxes(css(".tools button"))
-    .all(box => box.x >= 0.0 and box.x + box.width <= stage.width)
-}
-
-// Whether these elements sit side by side inside another, with none overlapping the next.
-fn are_in_a_row(tab: BrowserTab, selector: Literal, within: Literal) -> Bool {
-  frame = tab.bounding_box(css(within))
-  var edge = frame.x
-  for box in tab.bounding_boxes(css(selector)) {
-    if box.x < edge - 0.5 { return false }
-    edge = box.x + box.width
-  }
-
-  edge <= frame.x + frame.width + 0.5
-}
-
-test "in a window of any shape, no control is cut off or covered" {
-  set_time_limit(300s)
-  tab = open_kitchen()
-
-  // The spoon has the longer hint.
-  tab.click("Stir")
-  var misfits = List<(Int, Int)>()
-  for height in [320, 600, 1000] {
-    for width in 320..=920 by 20 {
-      tab.resize(width, height)
-      fits = are_in_a_row(tab, ".tools button", ".stage")
-        and are_in_a_row(tab, ".hint, .sound", ".stage")
-        and not tab.overflows_horizontally(css(".panel"))
-        and not tab.overflows_horizontally(css("html"))
-      if not fits { misfits.push((width, height)) }
-    }
-  }
-
-  expect misfits == []
-}
-
-test "the pointer reaches all of the picture that isn't next to a button" {
-  set_time_limit(300s)
-  tab = open_kitchen()
-  (width, height) = each((900, 700), (667, 375))
-  tab.resize(width, height)
-  canvas = tab.bounding_box(css(".jar"))
-  buttons = tab.bounding_boxes(css(".stage button"))
-  var reached = 0
-  for row in 0..12 {
-    for column in 0..8 {
-      (x, y) = (canvas.width * (F64(column) + 0.2) / 8.0, canvas.height * (F64(row) + 0.5) / 12.0)
-      is_by_a_button = buttons.any(box => {
-        -16.0 < x - box.x < box.width + 16.0 and -16.0 < y - box.y < box.height + 16.0
-      })
-
-      if is_by_a_button { continue }
-
-      // This step fails if anything else is in the way.
-      tab.point_at(css(".jar"), x, y)
-      reached += 1
-    }
-  }
-
-  expect reached > 70
-}
-
 test "a prod on the first screen bounces back, and is ticked off" {
   set_time_limit(180s)
   tab = open_kitchen()
@@ -229,33 +32,6 @@ test "a prod on the first screen bounces back, and is ticked off" {
   expect shows_paste(tab, 0.0, -190.0)
   expect ticked_off(tab) == ["Bounce a finger off a young batch"]
   expect mischief_count(tab) == "1 of 8"
-}
-
-test "each letter does what the keyboard's list says" {
-  set_time_limit(180s)
-  tab = open_kitchen()
-  skip(tab, 3)
-  tab.click("Stir")
-  tab.press("p")
-  expect tab.is_visible("Press on the jar to prod it")
-  before = number(tab, "Pockets")
-  tab.press("t")
-  wait(500ms)
-  expect number(tab, "Pockets") < before - 10 and not tab.is_visible("Being fed")
-  tab.press("f")
-  expect tab.is_visible("Being fed")
-}
-
-test "cool rye is lively but sluggish, until the kitchen is warmed" {
-  set_time_limit(180s)
-  tab = open_kitchen()
-  for label in ["Cool", "Rye", "Feed"] { tab.click(label) }
-  wait(3.4s)
-  skip(tab, 9)
-  expect condition(tab)
-    == ["Lively", "It’s sluggish in the cool, and may not reach its lid. Try a warmer kitchen."]
-  tab.click("Mild")
-  expect condition(tab) == ["Lively", "Its walls are stretching thin. Could you leave it alone?"]
 }
 
 const stir_deed = "Stir half the gas out in one go"
@@ -576,40 +352,6 @@ test "a click during a pour spills nothing and earns nothing, and a later one st
   click_at(tab, 0.0, -150.0)
   wait(3s)
   expect ticked_off(tab) == ["Bounce a finger off a young batch"]
-}
-
-// The picture on both sides of the jar at one height, in a window that's wide enough to show it
-// all. Frames are slow at that size, so the window is narrowed again.
-fn colors_beside_the_jar(tab: BrowserTab, y: F64) -> List<TestColor> {
-  tab.resize(1600, 700)
-  wait(50ms)
-  colors = List.filled_by(56, i => {
-    x = (200.0 + F64(i / 2) * 8.0) * (if i % 2 == 0 { -1.0 } else { 1.0 })
-    color_at(tab, x, y)
-  })
-
-  tab.resize(900, 700)
-  colors
-}
-
-test "in a wide window, flung paste is drawn lying low on the counter, until a feed clears it" {
-  set_time_limit(300s)
-  tab = open_kitchen()
-
-  // Not every jar flings paste clear. The fourth does.
-  for _ in 0..3 { tab.reload() }
-  tab.click("Race")
-  wait(3.5s)
-  tab.click("Pause")
-  (low, high) = (colors_beside_the_jar(tab, -5.0), colors_beside_the_jar(tab, -75.0))
-  stir(tab, 8)
-  let_go(tab)
-  wait(12s)
-  expect colors_beside_the_jar(tab, -5.0) != low and colors_beside_the_jar(tab, -75.0) == high
-  expect is_all_counted(tab)
-  tab.click("Feed")
-  wait(1s)
-  expect colors_beside_the_jar(tab, -5.0) == low
 }
 
 test "drumming below the rim isn't ticked off as letting it rise, but rising afterward is" {

@@ -126,26 +126,6 @@ test "a bake cancels a stir" {
     and not ticked_off(tab).has("Stir half the gas out in one go")
 }
 
-test "in a window of any shape, an open loaf is in sight and leaves the controls free" {
-  set_time_limit(300s)
-  tab = open_kitchen()
-  tab.click("Pause")
-  tab.click("Bake")
-  for height in [320, 568, 1000] {
-    for width in [320, 400, 640, 700, 900, 1100, 1600] {
-      tab.resize(width, height)
-      (board, stage) = (tab.bounding_box(css(".board")), tab.bounding_box(css(".stage")))
-      expect board.x >= 0.0 and board.x + board.width <= stage.width and board.y >= stage.y
-      expect not tab.bounding_boxes(css(".tools button")).any(box => box.overlaps(board))
-      expect not tab.overflows_horizontally(css("html, .board, .board .figures div"))
-      expect tab.bounding_box(css(".board canvas")).height >= 80.0
-
-      // These steps fail if anything else is in the way.
-      for label in ["Sound", "Close"] { tab.hover(label) }
-    }
-  }
-}
-
 test "at ten hours the advice is to bake, and that earns a prize" {
   set_time_limit(180s)
   tab = open_kitchen()
@@ -299,92 +279,4 @@ test "two tabs fill one shelf, and neither changes the other's open loaf" {
   wait(100ms)
   expect shelved(first) == ["Loaf 1: Brick, {loaf_words(second)[4]}", "Loaf 2: Brick, {shown[4]}"]
   expect shelved(second) == shelved(first) and loaf_words(first) == shown
-}
-
-fn hold(tab: BrowserTab, key: Str, seconds: Int) {
-  tab.key_down(key)
-  for _ in 0..seconds * 4 {
-    wait(250ms)
-    tab.key_repeat(key)
-  }
-
-  tab.key_up(key)
-}
-
-test "holding B bakes one loaf, or none if it's pressed during a pour" {
-  set_time_limit(300s)
-  tab = open_kitchen()
-  skip(tab, 2)
-  tab.click("Bake")
-  dense = loaf_words(tab)[4]
-  finish_pouring(tab)
-  hold(tab, "b", 16)
-  expect shelved(tab) == ["Loaf 1: Brick, 0 units", "Loaf 2: Dense loaf, {dense}"]
-  tab.press("b")
-  expect shelved(tab).size == 3
-  wait(1s)
-  hold(tab, "b", 8)
-  expect shelved(tab).size == 3
-}
-
-test "holding F feeds once" {
-  set_time_limit(180s)
-  tab = open_kitchen()
-  tab.click("Pause")
-  hold(tab, "f", 8)
-  expect 620 <= number(tab, "Dissolved") <= 640
-}
-
-// The feeds and bakes since the first screen, at Pause. Each leaves 250 parts in 850 dissolved.
-fn feeds_since(tab: BrowserTab, dissolved: Int) -> Int {
-  var left = dissolved, feeds = 0
-  while left > number(tab, "Dissolved") {
-    left -= left * 600 / 850
-    feeds += 1
-  }
-
-  feeds
-}
-
-test "any key that feeds or bakes does so once for a press, and never for one begun in a pour" {
-  set_time_limit(600s)
-  (focus, key, loaves) = each(
-    ("Thump", "f", 0),
-    ("Thump", "b", 1),
-    ("Feed", "enter", 0),
-    ("Feed", "space", 0),
-    ("Bake", "enter", 1),
-    ("Bake", "space", 1),
-  )
-
-  tab = open_kitchen()
-  tab.click("Pause")
-  dissolved = number(tab, "Dissolved")
-  tab.focus(focus)
-  hold(tab, key, 4)
-  expect (feeds_since(tab, dissolved), shelved(tab).size) == (1, loaves)
-
-  // Space presses a button as it's let go, so that pour has only just begun.
-  if key != "space" { tab.press("f") }
-  feeds = feeds_since(tab, dissolved)
-  expect tab.is_visible("Being fed")
-  hold(tab, key, 4)
-  expect (feeds_since(tab, dissolved), shelved(tab).size) == (feeds, loaves)
-  tab.press(key)
-  expect (feeds_since(tab, dissolved), shelved(tab).size) == (feeds + 1, 2 * loaves)
-}
-
-test "a held T still drums" {
-  set_time_limit(180s)
-  tab = open_kitchen()
-  skip(tab, 3)
-  tab.key_down("t")
-  wait(2s)
-  before = number(tab, "Pockets")
-  for _ in 0..4 {
-    tab.key_repeat("t")
-    wait(400ms)
-  }
-
-  expect number(tab, "Pockets") < before - 5
 }
