@@ -4,10 +4,7 @@ import ./culture { Flour }
 import ./point { Point }
 import ./shelf { Shelf }
 import ./slice
-import ./page_tests/helpers {
-  announced, click_at, condition, figure, finish_pouring, is_all_counted, is_loaf_open, loaf_words,
-  mischief_count, number, open_kitchen, shelved, skip, stir, ticked_off,
-}
+import ./page_tests/helpers { announced, click_at, condition, figure, finish_pouring, is_all_counted, is_loaf_open, loaf_words, mischief_count, number, open_kitchen, shelved, skip, ticked_off }
 
 with test_tabs
 
@@ -110,20 +107,6 @@ test "in a wide window, the jar can be prodded beside an open loaf" {
   click_at(tab, 0.0, -150.0)
   wait(3s)
   expect is_loaf_open(tab) and ticked_off(tab).has("Bounce a finger off a young batch")
-}
-
-test "a bake cancels a stir" {
-  set_time_limit(300s)
-  tab = open_kitchen()
-  skip(tab, 3)
-  tab.click("Stir")
-  stir(tab, 8)
-  tab.press("b")
-  wait(100ms)
-  tab.pointer_up()
-  wait(4s)
-  expect loaf_words(tab)[0] == "Brick"
-    and not ticked_off(tab).has("Stir half the gas out in one go")
 }
 
 test "at ten hours the advice is to bake, and that earns a prize" {

@@ -82,6 +82,10 @@ pub fn is_all_counted(tab: BrowserTab) -> Bool {
   tab.texts(css(".gas h2 span")) == ["{total.with_commas()} units"]
 }
 
+pub fn has_no_pockets(tab: BrowserTab) -> Bool {
+  number(tab, "Trapped") == 0 and number(tab, "Pockets") == 0
+}
+
 pub fn ticked_off(tab: BrowserTab) -> List<Text> { tab.texts(css(".done .deed")) }
 
 // The count beside the list of mischief, such as "1 of 8".
