@@ -35,6 +35,22 @@ test "a bake at once is a brick of the old flour, and neither B nor F works duri
   expect loaf_words(tab)[..4] == ["Brick", "Hardly any gas went in.", "Rye", "0h 00m"]
 }
 
+test "a mouse button that's pressed on Bake in a pour, and let go after it, bakes once" {
+  set_time_limit(300s)
+  tab = open_kitchen()
+  tab.click("Pause")
+  tab.press("f")
+  wait(1s)
+  tab.hover("Bake")
+  tab.pointer_down()
+  wait(4s)
+  expect shelved(tab) == []
+  tab.pointer_up()
+  expect shelved(tab) == ["Loaf 1: Brick, 0 units"]
+  wait(5s)
+  expect shelved(tab) == ["Loaf 1: Brick, 0 units"]
+}
+
 test "a bake empties every pocket, and only the discard's are in the loaf" {
   set_time_limit(180s)
   tab = open_kitchen()

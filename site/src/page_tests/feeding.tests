@@ -2,8 +2,9 @@
 import test_tabs { BrowserTab, wait }
 import ../point { Point }
 import ./helpers {
-  all_figures, click_at, color_at, figure, finish_pouring, has_no_pockets, is_all_counted,
-  mischief_count, number, open_kitchen, point_at, shows_paste, skip, ticked_off,
+  all_figures, click_at, color_at, condition, figure, finish_pouring, has_no_pockets,
+  is_all_counted, minutes_since_fed, mischief_count, number, open_kitchen, point_at, shows_paste,
+  skip, ticked_off,
 }
 
 with test_tabs
@@ -21,6 +22,20 @@ test "the chosen flour goes in at the next feed, which can't be doubled" {
   expect tab.is_enabled("Feed") and figure(tab, "Since fed") == "0h 00m"
   expect figure(tab, "Gluten") == "65%"
   expect figure(tab, "Gas made") == made and is_all_counted(tab)
+}
+
+test "no hours pass during a pour, even at a race, and they start again as it ends" {
+  set_time_limit(300s)
+  tab = open_kitchen()
+  tab.click("Race")
+  tab.click("Feed")
+  made = figure(tab, "Gas made")
+  wait(3s)
+  expect condition(tab)[0] == "Being fed" and figure(tab, "Height") == "–"
+  expect figure(tab, "Since fed") == "0h 00m" and figure(tab, "Gas made") == made
+  finish_pouring(tab)
+  wait(1s)
+  expect 55 <= minutes_since_fed(tab) <= 65
 }
 
 test "Feed keeps the focus through its pour, and does nothing until that's over" {

@@ -77,6 +77,13 @@ pub fn number(tab: BrowserTab, label: Str) -> Int {
   figure(tab, label).replace(",", "").replace(" units", "").to_int() else panic("not a number")
 }
 
+pub fn minutes_since_fed(tab: BrowserTab) -> Int {
+  parts =
+    figure(tab, "Since fed").replace("m", "").split_text("h ").list().map(part => part.to_int())
+  [some(hours), some(minutes)] = parts else panic("not a time")
+  60 * hours + minutes
+}
+
 pub fn is_all_counted(tab: BrowserTab) -> Bool {
   total = number(tab, "Dissolved") + number(tab, "Trapped") + number(tab, "Escaped")
   tab.texts(css(".gas h2 span")) == ["{total.with_commas()} units"]

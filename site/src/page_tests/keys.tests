@@ -1,6 +1,8 @@
 // The letter keys, and keys that are held down.
-import test_tabs { BrowserTab, wait }
-import ./helpers { finish_pouring, loaf_words, number, open_kitchen, shelved, skip }
+import test_tabs { BrowserTab, css, wait }
+import ./helpers {
+  all_figures, finish_pouring, loaf_words, mischief_count, number, open_kitchen, shelved, skip,
+}
 
 with test_tabs
 
@@ -105,4 +107,17 @@ test "a held T still drums" {
   }
 
   expect number(tab, "Pockets") < before - 5
+}
+
+test "a right click, Ctrl+F and Ctrl+B do nothing, and nor does Escape with no loaf open" {
+  set_time_limit(300s)
+  way = each("right click", "ctrl+f", "ctrl+b")
+  tab = open_kitchen()
+  tab.click("Pause")
+  figures = all_figures(tab)
+  if way == "right click" { tab.right_click(css(".jar")) } else { tab.press(way) }
+  wait(4s)
+  expect all_figures(tab) == figures and mischief_count(tab) == "0 of 8"
+  tab.press_in("Rye", "escape")
+  expect tab.is_focused("Rye")
 }

@@ -1,6 +1,8 @@
 // Prodding, stirring and thumping, with the pointer, by touch and from the keyboard.
 import test_tabs { BrowserTab, css, wait }
-import ./helpers { click_at, is_all_counted, middle, number, open_kitchen, shows_paste, skip }
+import ./helpers {
+  all_figures, click_at, is_all_counted, middle, number, open_kitchen, shows_paste, skip,
+}
 
 with test_tabs
 
@@ -39,6 +41,20 @@ test "the front of the counter can be thumped, beside the buttons" {
   click_at(tab, -240.0, 70.0)
   wait(500ms)
   expect number(tab, "Pockets") < before - 10
+}
+
+test "a click on the tiles does nothing, but one on the counter below them is a thump" {
+  set_time_limit(300s)
+  tab = open_kitchen()
+  skip(tab, 3)
+  wait(3s)
+  (figures, pockets) = (all_figures(tab), number(tab, "Pockets"))
+  click_at(tab, -220.0, -177.0)
+  wait(2s)
+  expect all_figures(tab) == figures
+  click_at(tab, -220.0, 10.0)
+  wait(2s)
+  expect number(tab, "Pockets") < pockets
 }
 
 // The spoon's handle crosses this point only while the spoon is in the middle of the jar.

@@ -1,6 +1,8 @@
 // The words and figures beside the jar.
 import test_tabs { css, wait }
-import ./helpers { condition, figure, is_all_counted, number, open_kitchen, shows_paste, skip }
+import ./helpers {
+  condition, figure, is_all_counted, minutes_since_fed, number, open_kitchen, shows_paste, skip,
+}
 
 with test_tabs
 
@@ -40,4 +42,24 @@ test "cool rye is lively but sluggish, until the kitchen is warmed" {
     == ["Lively", "It’s sluggish in the cool, and may not reach its lid. Try a warmer kitchen."]
   tab.click("Mild")
   expect condition(tab) == ["Lively", "Its walls are stretching thin. Could you leave it alone?"]
+}
+
+test "a hidden tab loses its hours, and doesn't catch up when it's shown again" {
+  set_time_limit(300s)
+  tab = open_kitchen()
+  tab.click("Race")
+  wait(1s)
+  hidden_at = minutes_since_fed(tab)
+  tab.hide()
+  wait(10s)
+  tab.show()
+
+  // This gives it a frame or two to catch up in.
+  wait(100ms)
+  shown_at = minutes_since_fed(tab)
+  expect hidden_at < shown_at < hidden_at + 30
+  for seconds in 1..=2 {
+    wait(1s)
+    expect minutes_since_fed(tab) == shown_at + 60 * seconds and is_all_counted(tab)
+  }
 }

@@ -132,6 +132,8 @@ test "a shelf that can't be read starts empty, and is saved again at the next ba
   expect shelved(tab) == ["Loaf 1: Brick, {gas}"]
 }
 
+const unsaved_warning = "This browser wouldn’t save the shelf."
+
 test "baking still works if the shelf can't be saved" {
   set_time_limit(180s)
   tab = open_kitchen()
@@ -142,7 +144,23 @@ test "baking still works if the shelf can't be saved" {
     expect loaf_words(tab)[0] == "Brick" and shelved(tab).size == count
   }
 
-  expect tab.is_visible("This browser wouldn’t save the shelf.")
+  expect tab.is_visible(unsaved_warning)
+}
+
+test "once there's room again, the next bake saves the loaf that couldn't be saved too" {
+  set_time_limit(300s)
+  tab = open_kitchen()
+  tab.click("Pause")
+  tab.set_storage_full(true)
+  tab.click("Bake")
+  first = loaf_words(tab)[4]
+  finish_pouring(tab)
+  expect tab.is_visible(unsaved_warning)
+  tab.set_storage_full(false)
+  tab.click("Bake")
+  expect not tab.is_visible(unsaved_warning)
+  tab.reload()
+  expect shelved(tab) == ["Loaf 1: Brick, 0 units", "Loaf 2: Brick, {first}"]
 }
 
 test "two tabs fill one shelf, and neither changes the other's open loaf" {
