@@ -8,6 +8,8 @@ Yeast fills a jar of flour paste with gas. Pockets swell, press on each other an
     stet test           # the page's own tests need Chromium
     stet prove
 
+Every slow test has the same time limit, of five minutes, which is only there to stop one that hangs. The slowest run takes about 80 seconds on a busy machine.
+
 It's written in Stet, whose pages are experimental. It has only been tried in Chromium.
 
 ## How to play

@@ -14,7 +14,7 @@ fn controls_of(tab: BrowserTab) -> List<Text> {
 }
 
 test "every control keeps the focus when it's pressed, and when a feed begins under it" {
-  set_time_limit(300s)
+  set_time_limit(5m)
   tab = open_kitchen()
 
   // This puts a loaf on the shelf.
@@ -40,7 +40,7 @@ fn Count.expect_no_fall(edit self, tab: BrowserTab) {
 }
 
 test "the settings leave the jar as it was, and the speeds only move it on" {
-  set_time_limit(180s)
+  set_time_limit(5m)
   tab = open_kitchen()
   skip(tab, 3)
   wait(2s)
@@ -103,7 +103,7 @@ fn inputs_of(tab: BrowserTab) -> List<Input> {
 }
 
 test "no control, key or gesture lowers the gas made or escaped, before, in or after a pour" {
-  set_time_limit(600s)
+  set_time_limit(5m)
   tab = open_kitchen(has_touch: true)
   var count = Count {}
   for (is_pouring, flour) in [(false, "White"), (true, "Wholemeal"), (false, "Rye")] {

@@ -22,7 +22,7 @@ test "each pocket is drawn once, at the size of its gas, and apart from every ot
 }
 
 test "knocked-back pockets of every size shrink away in the jar over a second and a half" {
-  set_time_limit(120s)
+  set_time_limit(5m)
   var starter = aged(each(3, 10))
 
   // This leaves some pockets halfway through joining others.

@@ -53,21 +53,21 @@ test "an old batch caves in, and stays down" {
 }
 
 test "every flour springs back from a click, for as long as it's young" {
-  set_time_limit(300s)
+  set_time_limit(5m)
   var starter = fed(each(Flour.all), seed: each(1, 2, 3))
   leave_until(edit starter, each(0.98, 0.902))
   expect_a_bounce(edit starter, 0.0)
 }
 
 test "every flour springs back from a click that's near the glass" {
-  set_time_limit(300s)
+  set_time_limit(5m)
   var starter = fed(each(Flour.all))
   leave_until(edit starter, 0.95)
   expect_a_bounce(edit starter, each(-100.0, 100.0))
 }
 
 test "every flour springs back from a finger that's held down" {
-  set_time_limit(300s)
+  set_time_limit(5m)
   var starter = fed(each(Flour.all), seed: each(1, 2))
   leave_until(edit starter, 0.96)
   rest(edit starter, 60)
@@ -79,13 +79,13 @@ test "every flour springs back from a finger that's held down" {
 }
 
 test "paste springs back as soon as it has been poured, even if no hours pass" {
-  set_time_limit(300s)
+  set_time_limit(5m)
   var starter = fed(:rye, seed: each(1..=4))
   expect_a_bounce(edit starter, 0.0)
 }
 
 test "every flour caves in at a click, as soon as it's sour" {
-  set_time_limit(300s)
+  set_time_limit(5m)
   (seed, x) = each((1, 0.0), (2, 0.0), (3, 100.0))
   var starter = fed(each(Flour.all), seed: seed)
   leave_until(edit starter, 0.36)
@@ -109,7 +109,7 @@ test "a hand that only hovers touches nothing, and goes away" {
 }
 
 test "a hand that's only moved across a caved-in batch lets no gas out" {
-  set_time_limit(120s)
+  set_time_limit(5m)
   (hours, seed, x) = each((11, 2, 108.0), (12, 3, -108.0))
   var starter = aged(hours, seed: seed), referee = Referee {}
   starter.hand.aim_at(Point(x, -150.0))

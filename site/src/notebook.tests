@@ -27,7 +27,7 @@ fn click(edit starter: Starter) {
 }
 
 test "a bounce is ticked off once the surface is back, with any flour" {
-  set_time_limit(120s)
+  set_time_limit(5m)
   var starter = fed(each(Flour.all)), notebook = Notebook()
   leave_until(edit starter, 0.96)
   rest(edit starter, 60)
@@ -54,7 +54,7 @@ test "young paste that keeps its gas and its dent hasn't bounced" {
 }
 
 test "a second click that comes at once doesn't lose a cave-in" {
-  set_time_limit(120s)
+  set_time_limit(5m)
   var starter = aged(16), notebook = Notebook()
   click(edit starter)
   while starter.hand.is_pushing() { notebook.follow(edit starter, 1) }
@@ -66,7 +66,7 @@ test "a second click that comes at once doesn't lose a cave-in" {
 }
 
 test "a finger that's held past the end of a pour goes in, but only a fresh press bounces" {
-  set_time_limit(120s)
+  set_time_limit(5m)
   var starter = aged(3), notebook = Notebook()
   starter.feed(:white)
   notebook.follow(edit starter, 100)
@@ -147,13 +147,13 @@ fn Notebook.drum(edit self, edit starter: Starter) -> Bool {
 }
 
 test "drumming at six hours doesn't count as letting it lift its lid" {
-  set_time_limit(300s)
+  set_time_limit(5m)
   var notebook = Notebook(), starter = notebook.race_to(6.0, each(1..=3))
   expect notebook.drum(edit starter) and not notebook.has_let_it_rise()
 }
 
 test "a splash that slides past the band doesn't count as letting it creep down" {
-  set_time_limit(300s)
+  set_time_limit(5m)
   var notebook = Notebook(), starter = notebook.race_to(5.5, each(11, 17))
   notebook.circle(edit starter)
   notebook.follow(edit starter, 720)
@@ -163,7 +163,7 @@ test "a splash that slides past the band doesn't count as letting it creep down"
 
 // The twin has the same hours and is left alone, so it shows how far the batch has really risen.
 test "while a batch would be below the rim if left alone, no play earns either deed for rising" {
-  set_time_limit(600s)
+  set_time_limit(5m)
   seed = each(1..=12)
   var dice = random.new(seed), notebook = Notebook()
   var starter = notebook.race_to(5.0 + 1.7 * dice.float(), seed), twin = copy starter
@@ -185,7 +185,7 @@ test "while a batch would be below the rim if left alone, no play earns either d
 }
 
 test "left alone, it lifts its lid at about seven and a half hours, and then creeps down" {
-  set_time_limit(600s)
+  set_time_limit(5m)
   (speed, crept_by) = each((Speed.slow, 11.0), (Speed.fast, 14.0), (Speed.racing, 20.0))
   var starter = under_way(each(2, 3)), notebook = Notebook(), was_lifted = false
   while not notebook.done.has(:spill) {
@@ -198,7 +198,7 @@ test "left alone, it lifts its lid at about seven and a half hours, and then cre
 }
 
 test "a batch that has risen can creep down at Pause" {
-  set_time_limit(300s)
+  set_time_limit(5m)
   var notebook = Notebook(), starter = notebook.race_to(12.0, each(2, 3))
   expect notebook.done == Set.of([Deed.lift])
   notebook.follow(edit starter, 720)
@@ -206,7 +206,7 @@ test "a batch that has risen can creep down at Pause" {
 }
 
 test "a batch that was splashed about earns both deeds once it has risen, and a feed starts over" {
-  set_time_limit(300s)
+  set_time_limit(5m)
   var notebook = Notebook(), starter = notebook.race_to(5.5, 11)
   notebook.circle(edit starter)
   notebook.follow(edit starter, 720)
@@ -267,7 +267,7 @@ fn Notebook.stir(edit self, edit starter: Starter, speed: Speed, thump_at: Int? 
 }
 
 test "a hard stir counts at every speed, however much gas the yeast makes meanwhile" {
-  set_time_limit(120s)
+  set_time_limit(5m)
   var starter = aged(6), notebook = Notebook()
   trapped = starter.gas.trapped()
   expect notebook.stir(edit starter, each(Speed.all)) > trapped / 2
@@ -275,7 +275,7 @@ test "a hard stir counts at every speed, however much gas the yeast makes meanwh
 }
 
 test "a hard stir gets too little out of a four-hour batch" {
-  set_time_limit(120s)
+  set_time_limit(5m)
   var starter = aged(4, seed: each(1, 2)), notebook = Notebook()
   expect F64(starter.gas.trapped()).is_near(6000.0, 50.0)
   expect 1450 < notebook.stir(edit starter, :paused) < 2550
@@ -283,7 +283,7 @@ test "a hard stir gets too little out of a four-hour batch" {
 }
 
 test "a thump in the middle of a stir isn't credited with the spoon's walls" {
-  set_time_limit(120s)
+  set_time_limit(5m)
   var starter = aged(5), notebook = Notebook()
   _ = notebook.stir(edit starter, :paused, thump_at: each(45, 60, 90, 240))
   expect not notebook.done.has(:rattle)
@@ -326,7 +326,7 @@ fn meddle(edit starter: Starter, edit dice: Rng) {
 }
 
 test "in any play, at any speed, deeds are ticked off just when the scorer says" {
-  set_time_limit(600s)
+  set_time_limit(5m)
   hours = each(Speed.all).hours_a_second * tick
   var stirred = Set<Int>(), rattled = Set<Int>()
   for seed in 1..=8 {

@@ -33,7 +33,7 @@ fn discard_between(before: Starter, after: Starter) -> Discard {
 }
 
 test "a batch that's left alone bakes into the loaf for its hour, and the count follows" {
-  set_time_limit(300s)
+  set_time_limit(5m)
   (hours, verdict, least, most) = each(
     (3, Verdict.brick, 2200, 2600),
     (5, Verdict.dense, 5600, 6600),
@@ -69,7 +69,7 @@ test "a batch that's left alone bakes into the loaf for its hour, and the count 
 }
 
 test "a ripe batch that's stirred hard is a brick of a few hundred units" {
-  set_time_limit(120s)
+  set_time_limit(5m)
   var gas = 0
   for seed in 1..=3 {
     var starter = left_until(10, seed: seed)
@@ -97,7 +97,7 @@ test "a bake does nothing during a pour, and one straight after it has no holes"
 }
 
 test "later batches that are left alone are prize loaves too" {
-  set_time_limit(300s)
+  set_time_limit(5m)
   var starter = left_until(10, seed: each(1, 2))
   starter.feed(:white)
   for _ in 0..3 {
@@ -108,7 +108,7 @@ test "later batches that are left alone are prize loaves too" {
 }
 
 test "a ripe batch earns a prize if it's left alone, and can be thumped into a mouse hole" {
-  set_time_limit(120s)
+  set_time_limit(5m)
   (thumps, deed) = each((0, Deed.prize), (6, Deed.mouse_hole))
   var starter = left_until(10), notebook = Notebook()
   for _ in 0..thumps {
@@ -121,7 +121,7 @@ test "a ripe batch earns a prize if it's left alone, and can be thumped into a m
 }
 
 test "age alone can make a mouse hole, and its advice says so" {
-  set_time_limit(120s)
+  set_time_limit(5m)
   var starter = under_way(each(3, 6))
   starter.feed(:wholemeal)
   starter.warmth = :warm

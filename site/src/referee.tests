@@ -141,7 +141,7 @@ fn expect_ready_for_the_next(before: Starter, after: Starter) {
 }
 
 test "left alone, pockets join and burst just when their walls and skins fail" {
-  set_time_limit(300s)
+  set_time_limit(5m)
   var starter = fed(each(Flour.all)), referee = Referee {}
   leave_until(edit starter, 0.9)
   while starter.culture.freshness > 0.25 { referee.step(edit starter, 1.0 / 60.0) }
@@ -149,7 +149,7 @@ test "left alone, pockets join and burst just when their walls and skins fail" {
 }
 
 test "a finger in an old batch vents just the pockets that it opens" {
-  set_time_limit(300s)
+  set_time_limit(5m)
   var starter = aged(13), referee = Referee {}
   hours = each(0.0, 0.0025)
   starter.hand.aim_at(Point(60.0, -150.0))
@@ -159,7 +159,7 @@ test "a finger in an old batch vents just the pockets that it opens" {
 }
 
 test "a spoon vents just the pockets that it opens, and a thump breaks just the weak walls" {
-  set_time_limit(300s)
+  set_time_limit(5m)
   var starter = aged(6), referee = Referee {}
   hours = each(0.0, 0.0025)
   starter.hand.tool = :spoon

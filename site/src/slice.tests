@@ -58,13 +58,13 @@ test "any holes lie inside the crust and apart, with areas in proportion to thei
   sizes: List<(u8, u8)>,
   age: Age,
 ) {
-  set_time_limit(120s)
+  set_time_limit(5m)
   holes = sizes.map(((one, other)) => 1 + Int(one) * other / 4)
   expect_a_true_slice(Loaf(:white, age, 10.0, holes))
 }
 
 test "so do no holes, a few huge ones, and as many as a jar can have" {
-  set_time_limit(300s)
+  set_time_limit(5m)
   (gas, largest) =
     each((0, 1), (2999, 2999), (15_000, 15_000), (40_000, 20_000), (850, 1), (34_000, 40))
 
@@ -72,7 +72,7 @@ test "so do no holes, a few huge ones, and as many as a jar can have" {
 }
 
 test "a real loaf's holes fit without shrinking, so that two loaves can be compared" {
-  set_time_limit(300s)
+  set_time_limit(5m)
   var starter = aged(each(3, 7, 10), seed: each(1, 2))
   loaf = oven.bake(edit starter, :white) else panic("no loaf")
   expect_a_true_slice(loaf)

@@ -36,7 +36,7 @@ fn is_woken_by(tab: BrowserTab, gesture: Gesture) -> Bool {
 }
 
 test "every click, tap or key asks for the sound to resume, unless it's muted" {
-  set_time_limit(180s)
+  set_time_limit(5m)
   tab = open_blank_tab()
   tab.add_touch_screen()
   tab.visit("/")

@@ -45,7 +45,7 @@ fn Heap.is_a_pole(self) -> Bool {
 }
 
 test "paste that's stirred out lies in a blob, until a feed clears it" {
-  set_time_limit(300s)
+  set_time_limit(5m)
   (seed, tool) = each((1, Tool.spoon), (10, Tool.finger), (30, Tool.finger), (37, Tool.spoon))
   var starter = under_way(seed)
   for _ in 0..210 { starter.step(1.0 / 60.0) }
@@ -85,7 +85,7 @@ fn Lump.thrown(self) -> Paste {
 }
 
 test "any lump that's thrown clear of the jar lies in a blob, where it can be drawn" (lump: Lump) {
-  set_time_limit(300s)
+  set_time_limit(5m)
   var paste = lump.thrown()
   for _ in 0..720 { paste.flow(F64(lump.freshness) / 100.0, 0.0) }
   expect heaps_clear_of_the_jar(paste.parcels).filter(heap => heap.is_a_pole()) == []

@@ -46,7 +46,7 @@ test "a lively batch lifts its lid and creeps down the glass" {
 }
 
 test "every flour lifts its lid while it's lively, and creeps down the glass, at the slow speed" {
-  set_time_limit(300s)
+  set_time_limit(5m)
   var starter = aged(10), has_lifted = false
   flour = each(Flour.all)
   starter.feed(flour)
@@ -63,7 +63,7 @@ test "every flour lifts its lid while it's lively, and creeps down the glass, at
 }
 
 test "in a mild kitchen, rye doubles but stays in the jar" {
-  set_time_limit(120s)
+  set_time_limit(5m)
   var starter = aged(10)
   starter.feed(:rye)
   while starter.is_being_fed() { starter.step(0.0) }
@@ -90,7 +90,7 @@ test "a thump breaks the weakest walls, and the rest hold" {
 }
 
 test "drumming on the counter leaves a young batch in its jar" {
-  set_time_limit(120s)
+  set_time_limit(5m)
   var starter = aged(3)
   for _ in 0..60 {
     starter.thump()
@@ -156,7 +156,7 @@ fn unevenness(starter: Starter) -> F64 {
 }
 
 test "a pour leaves the paste about level at the rubber band, and all in the jar" {
-  set_time_limit(300s)
+  set_time_limit(5m)
   (hours, flour, seed) = each((3, Flour.white, 1), (3, Flour.rye, 2), (10, Flour.wholemeal, 3))
   var starter = aged(hours, seed: seed)
   starter.feed(flour)
@@ -171,7 +171,7 @@ test "a pour leaves the paste about level at the rubber band, and all in the jar
 }
 
 test "a ripe batch is flat once it's fed, and then rises without caves" {
-  set_time_limit(300s)
+  set_time_limit(5m)
   var starter = left_until(10, seed: each(1..=6))
   starter.feed(:white)
   while starter.is_being_fed() { starter.step(0.0) }
@@ -190,7 +190,7 @@ test "a ripe batch is flat once it's fed, and then rises without caves" {
 }
 
 test "a feed breaks no walls and earns nothing, with a thump or with a tool held in the paste" {
-  set_time_limit(300s)
+  set_time_limit(5m)
   var starter = aged(each(3, 10, 14)), notebook = Notebook()
   if each(none, some(Tool.finger), some(Tool.spoon)) is some(tool) {
     starter.hand.tool = tool
@@ -218,7 +218,7 @@ test "a feed breaks no walls and earns nothing, with a thump or with a tool held
 }
 
 test "a young batch's feed lies level at Pause, and a click then bounces off it" {
-  set_time_limit(300s)
+  set_time_limit(5m)
   var starter = under_way(each(1..=12)), notebook = Notebook()
   starter.feed(:white)
   while starter.is_being_fed() { starter.step(0.0) }
@@ -235,7 +235,7 @@ test "a young batch's feed lies level at Pause, and a click then bounces off it"
 }
 
 test "a pointer that was just over the jar, or a click in the stream, leaves the pour level" {
-  set_time_limit(300s)
+  set_time_limit(5m)
   (seed, hover, click_at) = each((1, 30, none), (2, 60, none), (3, 0, some(30)), (4, 0, some(90)))
   var starter = under_way(seed)
   if hover > 0 { starter.hand.aim_at(Point(0.0, -186.0)) }
@@ -269,7 +269,7 @@ fn gesture(edit starter: Starter, edit dice: Rng, is_drumming: Bool) {
 }
 
 test "whatever the hand does before or during a pour, it all lands in the jar and earns nothing" {
-  set_time_limit(300s)
+  set_time_limit(5m)
   seed = each(1..=16)
   var dice = random.new(seed), notebook = Notebook()
   var starter = aged([3, 6, 10, 14][seed % 4], seed: seed)
@@ -314,7 +314,7 @@ fn make_a_random_move(edit starter: Starter, edit dice: Rng) {
 }
 
 test "any rough treatment keeps the rules, and keeps the paste in the kitchen" {
-  set_time_limit(300s)
+  set_time_limit(5m)
   seed = each(1..=6)
   var starter = aged(8, seed: seed), dice = random.new(seed), referee = Referee {}
   for _ in 0..50 {
@@ -349,7 +349,7 @@ fn fidget(edit starter: Starter, how: Fidget, edit dice: Rng) {
 
 // A held key comes round about every other tick, and a quick finger every 13 to 20.
 test "no move throws a batch out of its jar, however quickly it's repeated" {
-  set_time_limit(300s)
+  set_time_limit(5m)
   (how, ticks) = (each(Fidget.all), each(2, 14, 17, 20, 26))
   var starter = aged(each(3, 18)), dice = random.new(ticks)
   held = starter.paste.parcels.count(parcel => jar.holds(parcel.at))

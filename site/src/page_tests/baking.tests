@@ -8,7 +8,7 @@ import ./helpers {
 with test_tabs
 
 test "a bake at once is a brick of the old flour, and neither B nor F works during its pour" {
-  set_time_limit(180s)
+  set_time_limit(5m)
   tab = open_kitchen()
   for label in ["Pause", "Rye", "Bake"] { tab.click(label) }
   shown = loaf_words(tab)
@@ -36,7 +36,7 @@ test "a bake at once is a brick of the old flour, and neither B nor F works duri
 }
 
 test "a mouse button that's pressed on Bake in a pour, and let go after it, bakes once" {
-  set_time_limit(300s)
+  set_time_limit(5m)
   tab = open_kitchen()
   tab.click("Pause")
   tab.press("f")
@@ -52,7 +52,7 @@ test "a mouse button that's pressed on Bake in a pour, and let go after it, bake
 }
 
 test "a bake empties every pocket, and only the discard's are in the loaf" {
-  set_time_limit(180s)
+  set_time_limit(5m)
   tab = open_kitchen()
   (hours, title, advice, least, most) = each(
     (5, "Dense loaf", "It needed more gas.", 5600, 6600),
@@ -71,7 +71,7 @@ test "a bake empties every pocket, and only the discard's are in the loaf" {
 }
 
 test "no hours pass while a loaf is open, and Escape leaves the focus on Bake" {
-  set_time_limit(180s)
+  set_time_limit(5m)
   tab = open_kitchen()
   tab.click("Race")
   tab.focus("Feed")
@@ -88,7 +88,7 @@ test "no hours pass while a loaf is open, and Escape leaves the focus on Bake" {
 }
 
 test "however a loaf is put away, the keyboard keeps its place" {
-  set_time_limit(180s)
+  set_time_limit(5m)
   tab = open_kitchen(has_touch: true)
   tab.click("Bake")
   tab.press("tab")
@@ -114,7 +114,7 @@ test "however a loaf is put away, the keyboard keeps its place" {
 }
 
 test "in a wide window, the jar can be prodded beside an open loaf" {
-  set_time_limit(180s)
+  set_time_limit(5m)
   tab = open_kitchen()
   tab.resize(1280, 700)
   tab.click("Bake")
@@ -125,7 +125,7 @@ test "in a wide window, the jar can be prodded beside an open loaf" {
 }
 
 test "at ten hours the advice is to bake, and that earns a prize" {
-  set_time_limit(180s)
+  set_time_limit(5m)
   tab = open_kitchen()
   skip(tab, 7)
   expect condition(tab) == ["Lifting its lid", "It’s ripe, and has run out of jar. Bake it now."]

@@ -10,7 +10,7 @@ import ./helpers {
 with test_tabs
 
 test "the chosen flour goes in at the next feed, which can't be doubled" {
-  set_time_limit(180s)
+  set_time_limit(5m)
   tab = open_kitchen()
   tab.click("Pause")
   tab.click("Rye")
@@ -25,7 +25,7 @@ test "the chosen flour goes in at the next feed, which can't be doubled" {
 }
 
 test "no hours pass during a pour, even at a race, and they start again as it ends" {
-  set_time_limit(300s)
+  set_time_limit(5m)
   tab = open_kitchen()
   tab.click("Race")
   tab.click("Feed")
@@ -39,7 +39,7 @@ test "no hours pass during a pour, even at a race, and they start again as it en
 }
 
 test "Feed keeps the focus through its pour, and does nothing until that's over" {
-  set_time_limit(180s)
+  set_time_limit(5m)
   tab = open_kitchen()
   tab.focus("Thump")
   tab.press("tab")
@@ -67,7 +67,7 @@ fn feed_and_count(tab: BrowserTab) {
 }
 
 test "a feed knocks out every pocket, and the flat paste can be bounced on and fed again" {
-  set_time_limit(180s)
+  set_time_limit(5m)
   tab = open_kitchen()
   tab.click("Pause")
   expect 3400 <= number(tab, "Trapped") <= 3500 and 2100 <= number(tab, "Dissolved") <= 2160
@@ -89,7 +89,7 @@ fn hollows_shown(tab: BrowserTab) -> Int {
 }
 
 test "a ripe batch's pockets are drawn shrinking away, and it wakes up at the rubber band" {
-  set_time_limit(300s)
+  set_time_limit(5m)
   tab = open_kitchen()
   skip(tab, 7)
   before = hollows_shown(tab)
@@ -105,7 +105,7 @@ test "a ripe batch's pockets are drawn shrinking away, and it wakes up at the ru
 }
 
 test "F knocks back a batch that has spilled, and a second F changes no figure" {
-  set_time_limit(300s)
+  set_time_limit(5m)
   tab = open_kitchen()
   skip(tab, 11)
   expect [-166.0, 166.0].any(x => shows_paste(tab, x, -300.0))
@@ -127,7 +127,7 @@ fn expect_a_clean_pour(tab: BrowserTab) {
 }
 
 test "reaching across the jar to feed or bake doesn't spill the pour" {
-  set_time_limit(300s)
+  set_time_limit(5m)
   (way, delay) = each(("Feed", 1s), ("f", 500ms), ("Bake", 1s))
   tab = open_kitchen()
   tab.click("Pause")
@@ -138,7 +138,7 @@ test "reaching across the jar to feed or bake doesn't spill the pour" {
 }
 
 test "a click during a pour spills nothing and earns nothing, and a later one still bounces" {
-  set_time_limit(300s)
+  set_time_limit(5m)
   tab = open_kitchen()
   tab.click("Pause")
   tab.click("Feed")

@@ -7,7 +7,7 @@ import ./helpers {
 with test_tabs
 
 test "each letter does what the keyboard's list says" {
-  set_time_limit(180s)
+  set_time_limit(5m)
   tab = open_kitchen()
   skip(tab, 3)
   tab.click("Stir")
@@ -32,7 +32,7 @@ fn hold(tab: BrowserTab, key: Str, seconds: Int) {
 }
 
 test "holding B bakes one loaf, or none if it's pressed during a pour" {
-  set_time_limit(300s)
+  set_time_limit(5m)
   tab = open_kitchen()
   skip(tab, 2)
   tab.click("Bake")
@@ -48,7 +48,7 @@ test "holding B bakes one loaf, or none if it's pressed during a pour" {
 }
 
 test "holding F feeds once" {
-  set_time_limit(180s)
+  set_time_limit(5m)
   tab = open_kitchen()
   tab.click("Pause")
   hold(tab, "f", 8)
@@ -67,7 +67,7 @@ fn feeds_since(tab: BrowserTab, dissolved: Int) -> Int {
 }
 
 test "any key that feeds or bakes does so once for a press, and never for one begun in a pour" {
-  set_time_limit(600s)
+  set_time_limit(5m)
   (focus, key, loaves) = each(
     ("Thump", "f", 0),
     ("Thump", "b", 1),
@@ -95,7 +95,7 @@ test "any key that feeds or bakes does so once for a press, and never for one be
 }
 
 test "a held T still drums" {
-  set_time_limit(180s)
+  set_time_limit(5m)
   tab = open_kitchen()
   skip(tab, 3)
   tab.key_down("t")
@@ -110,7 +110,7 @@ test "a held T still drums" {
 }
 
 test "a right click, Ctrl+F and Ctrl+B do nothing, and nor does Escape with no loaf open" {
-  set_time_limit(300s)
+  set_time_limit(5m)
   way = each("right click", "ctrl+f", "ctrl+b")
   tab = open_kitchen()
   tab.click("Pause")

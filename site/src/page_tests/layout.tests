@@ -5,7 +5,7 @@ import ./helpers { open_kitchen }
 with test_tabs
 
 test "the page fits a small phone" {
-  set_time_limit(180s)
+  set_time_limit(5m)
   tab = open_kitchen()
   tab.resize(340, 640)
   expect not tab.overflows_horizontally(css("html"))
@@ -14,7 +14,7 @@ test "the page fits a small phone" {
 }
 
 test "the tools fit a phone that's on its side" {
-  set_time_limit(180s)
+  set_time_limit(5m)
   tab = open_kitchen()
   tab.resize(667, 375)
   stage = tab.bounding_box(css(".stage"))
@@ -35,7 +35,7 @@ fn are_in_a_row(tab: BrowserTab, selector: Literal, within: Literal) -> Bool {
 }
 
 test "in a window of any shape, no control is cut off or covered" {
-  set_time_limit(300s)
+  set_time_limit(5m)
   tab = open_kitchen()
 
   // The spoon has the longer hint.
@@ -56,7 +56,7 @@ test "in a window of any shape, no control is cut off or covered" {
 }
 
 test "the pointer reaches all of the picture that isn't next to a button" {
-  set_time_limit(300s)
+  set_time_limit(5m)
   tab = open_kitchen()
   (width, height) = each((900, 700), (667, 375))
   tab.resize(width, height)
@@ -82,7 +82,7 @@ test "the pointer reaches all of the picture that isn't next to a button" {
 }
 
 test "in a window of any shape, an open loaf is in sight and leaves the controls free" {
-  set_time_limit(300s)
+  set_time_limit(5m)
   tab = open_kitchen()
   tab.click("Pause")
   tab.click("Bake")

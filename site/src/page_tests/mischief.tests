@@ -10,7 +10,7 @@ with test_tabs
 const stir_deed = "Stir half the gas out in one go"
 
 test "a prod on the first screen bounces back, and is ticked off" {
-  set_time_limit(180s)
+  set_time_limit(5m)
   tab = open_kitchen()
   tab.click("Pause")
   expect mischief_count(tab) == "0 of 8"
@@ -22,7 +22,7 @@ test "a prod on the first screen bounces back, and is ticked off" {
 }
 
 test "a spoon that's held still while the hours race isn't a stir" {
-  set_time_limit(300s)
+  set_time_limit(5m)
   tab = open_kitchen()
   tab.click("Stir")
   tab.click("Race")
@@ -34,7 +34,7 @@ test "a spoon that's held still while the hours race isn't a stir" {
 }
 
 test "a hard stir is ticked off on letting go, even if the yeast makes up the gas" {
-  set_time_limit(300s)
+  set_time_limit(5m)
   tab = open_kitchen()
   skip(tab, 3)
   tab.click("Stir")
@@ -46,7 +46,7 @@ test "a hard stir is ticked off on letting go, even if the yeast makes up the ga
 }
 
 test "arrow keys and a touch can stir, but holding Space or a finger still can't" {
-  set_time_limit(300s)
+  set_time_limit(5m)
   (has_touch, is_moved) = (each(false, true), each(false, true))
   tab = open_kitchen(has_touch: has_touch)
   tab.click("Warm")
@@ -75,7 +75,7 @@ test "arrow keys and a touch can stir, but holding Space or a finger still can't
 }
 
 test "a spoon that's held through a feed earns nothing" {
-  set_time_limit(300s)
+  set_time_limit(5m)
   tab = open_kitchen()
   skip(tab, 7)
   tab.click("Stir")
@@ -91,7 +91,7 @@ test "a spoon that's held through a feed earns nothing" {
 }
 
 test "a bake cancels a stir" {
-  set_time_limit(300s)
+  set_time_limit(5m)
   tab = open_kitchen()
   skip(tab, 3)
   tab.click("Stir")
@@ -104,7 +104,7 @@ test "a bake cancels a stir" {
 }
 
 test "a thump is ticked off with the hand away, but not in the middle of a stir" {
-  set_time_limit(300s)
+  set_time_limit(5m)
   (hours, is_stirring) = each((5, true), (7, true), (7, false))
   tab = open_kitchen()
   skip(tab, hours - 3)
@@ -115,7 +115,7 @@ test "a thump is ticked off with the hand away, but not in the middle of a stir"
 }
 
 test "drumming below the rim isn't ticked off as letting it rise, but rising afterward is" {
-  set_time_limit(300s)
+  set_time_limit(5m)
   tab = open_kitchen()
   skip(tab, 3)
   for _ in 0..40 {

@@ -8,7 +8,7 @@ import ./helpers {
 with test_tabs
 
 test "the paste is drawn rising past the rubber band" {
-  set_time_limit(180s)
+  set_time_limit(5m)
   tab = open_kitchen()
   wait(200ms)
   expect shows_paste(tab, 0.0, -100.0) and not shows_paste(tab, 0.0, -260.0)
@@ -32,7 +32,7 @@ fn colors_beside_the_jar(tab: BrowserTab, y: F64) -> List<TestColor> {
 }
 
 test "in a wide window, flung paste is drawn lying low on the counter, until a feed clears it" {
-  set_time_limit(300s)
+  set_time_limit(5m)
   tab = open_kitchen()
 
   // Not every jar flings paste clear. The fourth does.
@@ -58,7 +58,7 @@ fn what_is_in_place(tab: BrowserTab) -> (Bool, Bool) {
 }
 
 test "a thump shakes the jar unless motion is reduced, and joins as many pockets either way" {
-  set_time_limit(300s)
+  set_time_limit(5m)
   is_reduced = each(false, true)
   tab = open_kitchen()
   tab.set_reduced_motion(is_reduced)
@@ -104,7 +104,7 @@ fn sky(tab: BrowserTab) -> Sky {
 fn tile_brightness(tab: BrowserTab) -> Int { color_at(tab, 230.0, -320.0).g }
 
 test "the clock and the window follow the hours, and a feed doesn't turn them back" {
-  set_time_limit(300s)
+  set_time_limit(5m)
   tab = open_kitchen()
   tab.resize(1600, 700)
   tab.click("Pause")

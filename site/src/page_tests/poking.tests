@@ -7,7 +7,7 @@ import ./helpers {
 with test_tabs
 
 test "an old batch caves in at a click, and its gas is counted as escaped" {
-  set_time_limit(180s)
+  set_time_limit(5m)
   tab = open_kitchen()
   tab.click("Warm")
   skip(tab, 7)
@@ -21,7 +21,7 @@ test "an old batch caves in at a click, and its gas is counted as escaped" {
 }
 
 test "a thump on the counter joins pockets, with the sound on or off" {
-  set_time_limit(180s)
+  set_time_limit(5m)
   tab = open_kitchen()
   is_muted = each(false, true)
   if is_muted { tab.click("Sound") }
@@ -34,7 +34,7 @@ test "a thump on the counter joins pockets, with the sound on or off" {
 }
 
 test "the front of the counter can be thumped, beside the buttons" {
-  set_time_limit(180s)
+  set_time_limit(5m)
   tab = open_kitchen()
   skip(tab, 3)
   before = number(tab, "Pockets")
@@ -44,7 +44,7 @@ test "the front of the counter can be thumped, beside the buttons" {
 }
 
 test "a click on the tiles does nothing, but one on the counter below them is a thump" {
-  set_time_limit(300s)
+  set_time_limit(5m)
   tab = open_kitchen()
   skip(tab, 3)
   wait(3s)
@@ -61,7 +61,7 @@ test "a click on the tiles does nothing, but one on the counter below them is a 
 fn shows_spoon(tab: BrowserTab) -> Bool { shows_paste(tab, 0.0, -430.0) }
 
 test "the keyboard stirs the gas out" {
-  set_time_limit(180s)
+  set_time_limit(5m)
   tab = open_kitchen()
   skip(tab, 2)
   trapped = number(tab, "Trapped")
@@ -78,7 +78,7 @@ test "the keyboard stirs the gas out" {
 }
 
 test "the hand lets go if the focus leaves while Space is held" {
-  set_time_limit(180s)
+  set_time_limit(5m)
   tab = open_kitchen()
   tab.click("Stir")
   tab.focus(css(".jar"))
@@ -91,7 +91,7 @@ test "the hand lets go if the focus leaves while Space is held" {
 }
 
 test "a second finger doesn't take over the hand, and a canceled touch lets it go" {
-  set_time_limit(180s)
+  set_time_limit(5m)
   tab = open_kitchen(has_touch: true)
   tab.click("Stir")
   tab.finger_down(css(".jar"), middle(tab), 500.0)

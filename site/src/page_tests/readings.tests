@@ -7,7 +7,7 @@ import ./helpers {
 with test_tabs
 
 test "the figures agree with each other, with the bar and with the picture" {
-  set_time_limit(180s)
+  set_time_limit(5m)
   tab = open_kitchen()
   expect figure(tab, "Since fed") == "3h 00m" and tab.is_visible("Young and springy")
   expect figure(tab, "Gluten") == "96%"
@@ -33,7 +33,7 @@ test "the figures agree with each other, with the bar and with the picture" {
 }
 
 test "cool rye is lively but sluggish, until the kitchen is warmed" {
-  set_time_limit(180s)
+  set_time_limit(5m)
   tab = open_kitchen()
   for label in ["Cool", "Rye", "Feed"] { tab.click(label) }
   wait(3.4s)
@@ -45,7 +45,7 @@ test "cool rye is lively but sluggish, until the kitchen is warmed" {
 }
 
 test "a hidden tab loses its hours, and doesn't catch up when it's shown again" {
-  set_time_limit(300s)
+  set_time_limit(5m)
   tab = open_kitchen()
   tab.click("Race")
   wait(1s)

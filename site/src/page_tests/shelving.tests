@@ -28,7 +28,7 @@ fn picture(tab: BrowserTab, canvas: Str = ".board canvas") -> List<TestColor> {
 }
 
 test "the best outlasts five bricks and a reload, and opens as it was without earning a deed" {
-  set_time_limit(300s)
+  set_time_limit(5m)
   tab = open_kitchen()
   skip(tab, 7)
   tab.click("Bake")
@@ -61,7 +61,7 @@ fn stock(tab: BrowserTab, loaves: [Loaf]) {
 const mouse_hole_advice = "Its pockets ran together. Age does that, and so does bothering."
 
 test "a saved mouse hole blames nobody, and its advice can be read whole on a small phone" {
-  set_time_limit(180s)
+  set_time_limit(5m)
   tab = open_kitchen()
   tab.resize(320, each(480, 568, 700))
   saved = `{"recent":[{"flour":"wholemeal","age":"ripe","hours":6.9,"holes":[9000,4000]}]}`
@@ -77,7 +77,7 @@ test "a saved mouse hole blames nobody, and its advice can be read whole on a sm
 }
 
 test "a loaf's figures and holes are shown as they were saved, in its own flour's color" {
-  set_time_limit(180s)
+  set_time_limit(5m)
   tab = open_kitchen()
   loaves = Flour.all.map(flour => Loaf(flour, :lively, 6.5, [900, 4000, 1, 2100, 1200]))
   stock(tab, loaves)
@@ -101,7 +101,7 @@ test "a loaf's figures and holes are shown as they were saved, in its own flour'
 }
 
 test "on a phone, a tap on the shelf shows its loaf, Close comes back, and no gas moves" {
-  set_time_limit(180s)
+  set_time_limit(5m)
   tab = open_kitchen(has_touch: true)
   tab.resize(320, 568)
   stock(tab, List.filled(5, Loaf(:rye, :ripe, 8.0, List.filled(30, 500))))
@@ -120,7 +120,7 @@ test "on a phone, a tap on the shelf shows its loaf, Close comes back, and no ga
 }
 
 test "a shelf that can't be read starts empty, and is saved again at the next bake" {
-  set_time_limit(180s)
+  set_time_limit(5m)
   tab = open_kitchen()
   damaged = `{"recent":[{"flour":"rye","age":"ripe","hours":1,"holes":[-5]}]}`
   tab.store(:local, "shelf", each("not a shelf", damaged))
@@ -135,7 +135,7 @@ test "a shelf that can't be read starts empty, and is saved again at the next ba
 const unsaved_warning = "This browser wouldn’t save the shelf."
 
 test "baking still works if the shelf can't be saved" {
-  set_time_limit(180s)
+  set_time_limit(5m)
   tab = open_kitchen()
   tab.set_storage_full(true)
   for count in 1..=2 {
@@ -148,7 +148,7 @@ test "baking still works if the shelf can't be saved" {
 }
 
 test "once there's room again, the next bake saves the loaf that couldn't be saved too" {
-  set_time_limit(300s)
+  set_time_limit(5m)
   tab = open_kitchen()
   tab.click("Pause")
   tab.set_storage_full(true)
@@ -164,7 +164,7 @@ test "once there's room again, the next bake saves the loaf that couldn't be sav
 }
 
 test "two tabs fill one shelf, and neither changes the other's open loaf" {
-  set_time_limit(180s)
+  set_time_limit(5m)
   (first, second) = (open_kitchen(), open_tab("/"))
   first.click("Bake")
   shown = loaf_words(first)
