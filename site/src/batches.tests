@@ -1,10 +1,11 @@
-// Jars for the tests to work on.
+// Jars for the tests to work on, and the usual things to do to them.
 import math { tau }
 import ./culture { Age, Flour }
 import ./kitchen { under_way }
 import ./loaf { Loaf }
 import ./paste { tick }
 import ./point { Point }
+import ./probe { Tool }
 import ./starter { Starter }
 
 // Leaves a starter alone, at a minute to a tick.
@@ -29,7 +30,7 @@ pub fn left_until(hours: Int, seed: Int = 1) -> Starter {
 pub fn fed(flour: Flour, seed: Int = 1) -> Starter {
   var starter = Starter(seed)
   starter.feed(flour)
-  while starter.is_being_fed() { starter.step(0.0) }
+  finish_pouring(edit starter)
   starter
 }
 
@@ -43,6 +44,16 @@ pub fn rest(edit starter: Starter, ticks: Int) {
   for _ in 0..ticks { starter.step(0.0) }
 }
 
+pub fn finish_pouring(edit starter: Starter) {
+  while starter.is_being_fed() { starter.step(0.0) }
+}
+
+// The quickest press, wherever the hand is aimed.
+pub fn click(edit starter: Starter) {
+  starter.hand.press()
+  starter.hand.release()
+}
+
 // Holds the hand down in the middle of the jar for a second and a half, and then lets go.
 pub fn prod(edit starter: Starter) {
   starter.hand.aim_at(Point(0.0, -50.0))
@@ -51,21 +62,28 @@ pub fn prod(edit starter: Starter) {
   starter.hand.release()
 }
 
-// Stirs hard for eight seconds, while no hours pass, and then lets go.
-pub fn stir_hard(edit starter: Starter) {
-  starter.hand.tool = :spoon
+// A point on a circle that's two thirds as wide as the jar.
+pub fn on_circle(center_y: F64, angle: F64) -> Point {
+  Point(0.0, center_y) + Point.toward(angle) * 100.0
+}
+
+// Where the hand is after so many ticks of a hard stir, which goes round in about 1.25 seconds.
+pub fn circling(moment: Int) -> Point { on_circle(-170.0, F64(moment) / 12.0) }
+
+// This circle is centered on the rubber band, and takes exactly 1.25 seconds. The tests of splashes
+// keep it, since their seeds were picked to splash on just this path.
+pub fn round_the_band(moment: Int) -> Point { on_circle(-177.0, F64(moment) * tau / 75.0) }
+
+// Drags a tool along a path, while no hours pass, and then lets go.
+pub fn drag(edit starter: Starter, tool: Tool, path: fn(Int) -> Point, seconds: Int) {
+  starter.hand.tool = tool
   starter.hand.press()
-  for moment in 0..480 {
-    starter.hand.aim_at(Point(0.0, -170.0) + Point.toward(F64(moment) / 12.0) * 100.0)
+  for moment in 0..seconds * 60 {
+    starter.hand.aim_at(path(moment))
     starter.step(0.0)
   }
 
   starter.hand.release()
-}
-
-// Where the hand is in circles that are two thirds as wide as the jar, and take 1.25 seconds.
-pub fn round_the_band(moment: Int) -> Point {
-  Point(0.0, -177.0) + Point.toward(F64(moment) * tau / 75.0) * 100.0
 }
 
 // A white loaf whose holes each have `largest` units, but for a first that has any remainder.

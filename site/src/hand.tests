@@ -1,4 +1,4 @@
-import ./batches { aged, fed, leave_until, prod, rest }
+import ./batches { aged, circling, click, drag, fed, leave_until, prod, rest }
 import ./culture { Flour }
 import ./referee { Referee }
 import ./starter { Starter }
@@ -6,11 +6,10 @@ import ./starter { Starter }
 // How far the paste under the finger went down, and how far down it still was five seconds later.
 data Dent { deepest: F64, left: F64 }
 
-fn click(edit starter: Starter, x: F64) -> Dent {
+fn dent_of_a_click(edit starter: Starter, x: F64) -> Dent {
   surface = starter.air.surface_at(x)
   starter.hand.aim_at(Point(x, -150.0))
-  starter.hand.press()
-  starter.hand.release()
+  click(edit starter)
   var dent = Dent { deepest: 0.0, left: 0.0 }
   for _ in 0..300 {
     starter.step(0.0)
@@ -25,7 +24,7 @@ fn expect_a_bounce(edit starter: Starter, x: F64) {
   rest(edit starter, 60)
   expect starter.culture.age() == :young
   trapped = starter.gas.trapped()
-  dent = click(edit starter, x)
+  dent = dent_of_a_click(edit starter, x)
   expect dent.deepest > 60.0 and dent.left < dent.deepest / 4.0
   expect starter.gas.trapped() >= trapped * 9 / 10
 }
@@ -92,7 +91,7 @@ test "every flour caves in at a click, as soon as it's sour" {
   rest(edit starter, 60)
   expect starter.culture.age() == :sour
   (level, trapped) = (starter.level(), starter.gas.trapped())
-  expect click(edit starter, x).left > 60.0
+  expect dent_of_a_click(edit starter, x).left > 60.0
   expect starter.level() > level + 40.0
   expect starter.gas.trapped() < trapped * 80 / 100
 }
@@ -113,8 +112,7 @@ test "a hand that's only moved across a caved-in batch lets no gas out" {
   (hours, seed, x) = each((11, 2, 108.0), (12, 3, -108.0))
   var starter = aged(hours, seed: seed), referee = Referee {}
   starter.hand.aim_at(Point(x, -150.0))
-  starter.hand.press()
-  starter.hand.release()
+  click(edit starter)
   while starter.hand.is_pushing() { starter.step(0.0) }
   rest(edit starter, 60)
   for moment in 0..160 {
@@ -128,8 +126,7 @@ test "a hand that's only moved across a caved-in batch lets no gas out" {
 test "the quickest click is still a whole poke" {
   var starter = aged(1)
   starter.hand.aim_at(Point(each(-900.0, 0.0, 900.0), -590.0))
-  starter.hand.press()
-  starter.hand.release()
+  click(edit starter)
   rest(edit starter, 50)
   expect jar.holds(starter.hand.tip) and starter.hand.tip.y > -150.0
   rest(edit starter, 60)
@@ -139,14 +136,7 @@ test "the quickest click is still a whole poke" {
 test "stirring knocks a lively batch back, and keeps it in the jar" {
   var starter = aged(6)
   trapped = starter.gas.trapped()
-  starter.hand.tool = :spoon
-  starter.hand.press()
-  for moment in 0..360 {
-    starter.hand.aim_at(Point(0.0, -170.0) + Point.toward(F64(moment) / 12.0) * 100.0)
-    starter.step(0.0)
-  }
-
-  starter.hand.release()
+  drag(edit starter, :spoon, circling, 6)
   rest(edit starter, 150)
   expect starter.gas.trapped() < trapped / 2 and starter.rise() < 1.5
   expect starter.paste.spilled() < 20

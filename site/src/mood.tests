@@ -1,4 +1,4 @@
-import ./batches { aged, leave }
+import ./batches { aged, click, leave }
 import ./culture { Warmth }
 
 test "the words follow a batch through its day" {
@@ -13,8 +13,7 @@ test "the words follow a batch through its day" {
 
 test "a lid that the hand has opened isn't being lifted by the paste" {
   var starter = aged(5)
-  starter.hand.press()
-  starter.hand.release()
+  click(edit starter)
   for _ in 0..400 {
     starter.step(0.0)
     expect of(starter) != :lifting

@@ -1,5 +1,5 @@
 import random { Rng }
-import ./batches { aged, fed, leave_until, rest, round_the_band }
+import ./batches { aged, circling, click, fed, leave_until, rest, round_the_band }
 import ./culture { Flour }
 import ./kitchen { Speed, under_way }
 import ./point { Point }
@@ -15,15 +15,9 @@ fn Notebook.follow(edit self, edit starter: Starter, ticks: Int, hours: F64 = 0.
 test "a prod is a bounce or a cave-in, depending on the batch" {
   (hours, deed) = each((3, Deed.bounce), (16, Deed.cave_in))
   var starter = aged(hours), notebook = Notebook()
-  starter.hand.press()
-  starter.hand.release()
+  click(edit starter)
   notebook.follow(edit starter, 400)
   expect [Deed.bounce, Deed.cave_in, Deed.knock_back].filter(it => notebook.done.has(it)) == [deed]
-}
-
-fn click(edit starter: Starter) {
-  starter.hand.press()
-  starter.hand.release()
 }
 
 test "a bounce is ticked off once the surface is back, with any flour" {
@@ -215,7 +209,7 @@ test "a batch that was splashed about earns both deeds once it has risen, and a 
 
   notebook.done = Set()
   starter.feed(:white)
-  notebook.follow(edit starter, 204)
+  while starter.is_being_fed() { notebook.follow(edit starter, 1) }
   while starter.rise() < 2.05 { notebook.follow(edit starter, 1, hours: tick) }
   expect notebook.drum(edit starter) and not notebook.has_let_it_rise()
 }
@@ -242,11 +236,6 @@ test "stirring counts, unless it was a feed that took the gas away" {
   starter.hand.release()
   notebook.follow(edit starter, 60)
   expect notebook.done.has(:knock_back) != is_fed
-}
-
-// Where the spoon is in a hard stir, which goes round in about a second and a quarter.
-fn circling(moment: Int) -> Point {
-  Point(0.0, -170.0) + Point.toward(F64(moment) / 12.0) * 100.0
 }
 
 // Stirs hard for eight seconds and lets go. It returns the units that puffed out.

@@ -1,4 +1,4 @@
-import ./batches { left_until, rest, stir_hard }
+import ./batches { circling, drag, finish_pouring, left_until, rest }
 import ./kitchen { under_way }
 import ./loaf { Verdict }
 import ./notebook { Deed, Notebook }
@@ -73,7 +73,7 @@ test "a ripe batch that's stirred hard is a brick of a few hundred units" {
   var gas = 0
   for seed in 1..=3 {
     var starter = left_until(10, seed: seed)
-    stir_hard(edit starter)
+    drag(edit starter, :spoon, circling, 8)
     loaf = bake(edit starter, :white) else panic("no loaf")
     expect loaf.verdict() == :brick
     gas += loaf.gas()
@@ -101,7 +101,7 @@ test "later batches that are left alone are prize loaves too" {
   var starter = left_until(10, seed: each(1, 2))
   starter.feed(:white)
   for _ in 0..3 {
-    while starter.is_being_fed() { starter.step(0.0) }
+    finish_pouring(edit starter)
     while starter.culture.age() != :ripe { starter.step(0.4 * tick) }
     expect bake(edit starter, :white).map(loaf => loaf.verdict()) == Verdict.prize
   }
@@ -125,7 +125,7 @@ test "age alone can make a mouse hole, and its advice says so" {
   var starter = under_way(each(3, 6))
   starter.feed(:wholemeal)
   starter.warmth = :warm
-  while starter.is_being_fed() { starter.step(0.0) }
+  finish_pouring(edit starter)
 
   // This is the last of its ripe hours.
   while starter.culture.freshness > 0.37 { starter.step(0.4 * tick) }

@@ -1,6 +1,6 @@
 // Works out from geometry.tests what a tick should do to every pocket, and expects just that.
 import math { pi }
-import ./batches { aged, fed, leave_until }
+import ./batches { aged, circling, fed, leave_until }
 import ./culture { Flour }
 import ./geometry
 import ./point { Point }
@@ -165,7 +165,7 @@ test "a spoon vents just the pockets that it opens, and a thump breaks just the 
   starter.hand.tool = :spoon
   starter.hand.press()
   for moment in 0..200 {
-    starter.hand.aim_at(Point(0.0, -170.0) + Point.toward(F64(moment) / 12.0) * 100.0)
+    starter.hand.aim_at(circling(moment))
     if moment == 100 { starter.thump() }
     referee.step(edit starter, hours)
   }

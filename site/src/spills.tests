@@ -1,7 +1,7 @@
 // How paste lies once it has been thrown out of the jar.
 import random
 import ./air
-import ./batches { round_the_band, rest }
+import ./batches { drag, finish_pouring, rest, round_the_band }
 import ./jar
 import ./kitchen { under_way }
 import ./parcel { Parcel }
@@ -49,20 +49,14 @@ test "paste that's stirred out lies in a blob, until a feed clears it" {
   (seed, tool) = each((1, Tool.spoon), (10, Tool.finger), (30, Tool.finger), (37, Tool.spoon))
   var starter = under_way(seed)
   for _ in 0..210 { starter.step(1.0 / 60.0) }
-  starter.hand.tool = tool
-  starter.hand.press()
-  for moment in 0..480 {
-    starter.hand.aim_at(round_the_band(moment))
-    starter.step(0.0)
-  }
-
-  starter.hand.release()
+  drag(edit starter, tool, round_the_band, 8)
   rest(edit starter, 720)
   heaps = heaps_clear_of_the_jar(starter.paste.parcels)
   expect not heaps.is_empty() and heaps.filter(heap => heap.is_a_pole()) == []
 
   starter.feed(:white)
-  rest(edit starter, 504)
+  finish_pouring(edit starter)
+  rest(edit starter, 300)
   expect starter.paste.spilled() == 0 and starter.rise().to_fixed(1) == "1.0"
 }
 

@@ -1,4 +1,4 @@
-import ./batches { aged, leave, leave_until, left_until, rest }
+import ./batches { aged, click, finish_pouring, leave, leave_until, left_until, rest }
 import ./kitchen { Speed, under_way }
 import ./mood
 import ./notebook { Notebook }
@@ -51,7 +51,7 @@ test "every flour lifts its lid while it's lively, and creeps down the glass, at
   flour = each(Flour.all)
   starter.feed(flour)
   starter.warmth = if flour == :rye { :warm } else { :mild }
-  while starter.is_being_fed() { starter.step(0.0) }
+  finish_pouring(edit starter)
   leave_until(edit starter, 0.9)
   while starter.culture.age() != :sour {
     starter.step(0.15 * tick)
@@ -66,7 +66,7 @@ test "in a mild kitchen, rye doubles but stays in the jar" {
   set_time_limit(5m)
   var starter = aged(10)
   starter.feed(:rye)
-  while starter.is_being_fed() { starter.step(0.0) }
+  finish_pouring(edit starter)
   leave_until(edit starter, 0.6)
   expect starter.rise() > 2.0
   leave_until(edit starter, 0.36)
@@ -160,7 +160,7 @@ test "a pour leaves the paste about level at the rubber band, and all in the jar
   (hours, flour, seed) = each((3, Flour.white, 1), (3, Flour.rye, 2), (10, Flour.wholemeal, 3))
   var starter = aged(hours, seed: seed)
   starter.feed(flour)
-  while starter.is_being_fed() { starter.step(0.0) }
+  finish_pouring(edit starter)
   expect unevenness(starter) <= flat_depth / 4.0 and starter.rise().to_fixed(1) == "1.0"
   speed = each(Speed.all)
   for _ in 0..300 { starter.step(speed.hours_a_second * tick) }
@@ -174,7 +174,7 @@ test "a ripe batch is flat once it's fed, and then rises without caves" {
   set_time_limit(5m)
   var starter = left_until(10, seed: each(1..=6))
   starter.feed(:white)
-  while starter.is_being_fed() { starter.step(0.0) }
+  finish_pouring(edit starter)
   rest(edit starter, 300)
   expect mood.of(starter) == :waking and starter.rise().to_fixed(1) == "1.0"
   expect starter.gas.pocket_count() == 0 and unevenness(starter) <= flat_depth / 4.0
@@ -183,7 +183,7 @@ test "a ripe batch is flat once it's fed, and then rises without caves" {
   expect starter.rise().to_fixed(1) == "1.5" and 6100 <= starter.gas.trapped() <= 6200
   for _ in 0..6 * 150 { starter.step(0.4 * tick) }
 
-  // The ticket's ranges are from six other jars, and it says that one may fall a little outside.
+  // The ranges are from six other jars, so these may fall a little outside them.
   expect starter.rise().is_near(2.6, 0.15)
   expect 22_200 * 97 <= 100 * starter.gas.trapped() <= 23_200 * 103
   expect 900 <= (starter.gas.pockets.max() else 0) <= 3000
@@ -221,11 +221,10 @@ test "a young batch's feed lies level at Pause, and a click then bounces off it"
   set_time_limit(5m)
   var starter = under_way(each(1..=12)), notebook = Notebook()
   starter.feed(:white)
-  while starter.is_being_fed() { starter.step(0.0) }
+  finish_pouring(edit starter)
   rest(edit starter, 300)
   expect unevenness(starter) <= flat_depth / 4.0
-  starter.hand.press()
-  starter.hand.release()
+  click(edit starter)
   for _ in 0..240 {
     starter.step(0.0)
     notebook.watch(starter)
@@ -241,16 +240,14 @@ test "a pointer that was just over the jar, or a click in the stream, leaves the
   if hover > 0 { starter.hand.aim_at(Point(0.0, -186.0)) }
   rest(edit starter, hover)
   starter.feed(:white)
-  for moment in 0..504 {
-    if moment == click_at {
-      starter.hand.aim_at(Point(0.0, -186.0))
-      starter.hand.press()
-      starter.hand.release()
-    }
-
-    starter.step(0.0)
+  if click_at is some(ticks) {
+    rest(edit starter, ticks)
+    starter.hand.aim_at(Point(0.0, -186.0))
+    click(edit starter)
   }
 
+  finish_pouring(edit starter)
+  rest(edit starter, 300)
   expect starter.paste.parcels.all(parcel => jar.holds(parcel.at))
   expect unevenness(starter) <= flat_depth / 4.0
 }
@@ -337,8 +334,7 @@ fn fidget(edit starter: Starter, how: Fidget, edit dice: Rng) {
     :prod | :stir => {
       starter.hand.tool = if how == :stir { :spoon } else { :finger }
       starter.hand.aim_at(Point(dice.float() - 0.5, -dice.float()) * 400.0)
-      starter.hand.press()
-      starter.hand.release()
+      click(edit starter)
     }
     :feed_and_thump => {
       starter.feed(:white)
@@ -358,7 +354,7 @@ test "no move throws a batch out of its jar, however quickly it's repeated" {
     rest(edit starter, ticks)
   }
 
-  while starter.is_being_fed() { starter.step(0.0) }
+  finish_pouring(edit starter)
 
   // That leaves room for a few splashes.
   expect starter.paste.parcels.count(parcel => jar.holds(parcel.at)) > held - 20

@@ -1,6 +1,7 @@
 // What a player can do and read in a tab, for the page's tests to share.
 import math { tau }
 import test_tabs { BrowserTab, TestColor, becomes_true, css, open_blank_tab, wait }
+import ../batches { on_circle }
 
 // In this window the canvas is 700 pixels high, so that a pixel is one of the kitchen's units.
 pub fn open_kitchen(has_touch: Bool = false) -> BrowserTab {
@@ -38,8 +39,8 @@ pub fn click_at(tab: BrowserTab, x: F64, y: F64) {
 // Presses, and drags round the jar in wide circles, each of which takes a second and a quarter.
 pub fn stir(tab: BrowserTab, seconds: Int, is_thumped: Bool = false) {
   for tenth in 0..seconds * 10 {
-    angle = F64(tenth) * tau / 12.5
-    point_at(tab, 100.0 * angle.cos(), 100.0 * angle.sin() - 170.0)
+    at = on_circle(-170.0, F64(tenth) * tau / 12.5)
+    point_at(tab, at.x, at.y)
     if tenth == 0 { tab.pointer_down() }
     if is_thumped and tenth == seconds * 5 { tab.press("t") }
     wait(100ms)
