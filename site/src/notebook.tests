@@ -1,7 +1,8 @@
-import random { Rng }
+import random
 import ./batches { aged, circling, click, fed, leave_until, rest, round_the_band }
 import ./culture { Flour }
 import ./kitchen { Speed, under_way }
+import ./play { play_without_aiming }
 import ./point { Point }
 import ./scorer { Scorer }
 
@@ -302,18 +303,6 @@ fn steer(edit starter: Starter, how: Steering, moment: Int) {
   }
 }
 
-fn meddle(edit starter: Starter, edit dice: Rng) {
-  match dice.below(2400) {
-    0..=79 => starter.hand.press()
-    80..=95 => starter.hand.release()
-    96..=125 => starter.hand.tool = :spoon
-    126..=129 => starter.hand.tool = :finger
-    130..=169 => starter.thump()
-    170 => starter.feed(:white)
-    else => {}
-  }
-}
-
 test "in any play, at any speed, deeds are ticked off just when the scorer says" {
   set_time_limit(5m)
   hours = each(Speed.all).hours_a_second * tick
@@ -327,7 +316,7 @@ test "in any play, at any speed, deeds are ticked off just when the scorer says"
         how = if dice.chance(0.4) { :circles } else { Steering.all[dice.below(6)] }
       }
 
-      meddle(edit starter, edit dice)
+      play_without_aiming(edit starter, edit dice)
       steer(edit starter, how, moment)
       scorer.step(edit starter, hours)
 

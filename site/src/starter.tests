@@ -3,6 +3,7 @@ import ./kitchen { Speed, under_way }
 import ./mood
 import ./notebook { Notebook }
 import ./parcel { Parcel }
+import ./play { QuickMove, do_anything, make_quick_move, play_in_the_stream }
 import ./probe { Tool }
 import ./referee { Referee }
 import ./strands { Strand }
@@ -252,19 +253,6 @@ test "a pointer that was just over the jar, or a click in the stream, leaves the
   expect unevenness(starter) <= flat_depth / 4.0
 }
 
-// One tick's worth of play, which keeps mostly to the middle of the jar, where the stream is.
-fn gesture(edit starter: Starter, edit dice: Rng, is_drumming: Bool) {
-  if is_drumming and dice.chance(0.2) { starter.thump() }
-  match dice.below(100) {
-    0..=5 => starter.hand.aim_at(Point(dice.float() * 60.0 - 30.0, dice.float() * -500.0))
-    6..=7 => starter.hand.aim_at(Point(dice.float() - 0.5, -dice.float()) * 400.0)
-    8..=9 => starter.hand.press()
-    10..=13 => starter.hand.release()
-    14 => starter.hand.tool = Tool.all[dice.below(2)]
-    else => {}
-  }
-}
-
 test "whatever the hand does before or during a pour, it all lands in the jar and earns nothing" {
   set_time_limit(5m)
   seed = each(1..=16)
@@ -272,7 +260,7 @@ test "whatever the hand does before or during a pour, it all lands in the jar an
   var starter = aged([3, 6, 10, 14][seed % 4], seed: seed)
   is_drumming = seed % 3 == 0
   for _ in 0..dice.below(180) {
-    gesture(edit starter, edit dice, is_drumming)
+    play_in_the_stream(edit starter, edit dice, is_drumming)
     starter.step(0.0)
     notebook.watch(starter)
   }
@@ -280,7 +268,7 @@ test "whatever the hand does before or during a pour, it all lands in the jar an
   done = copy notebook.done
   starter.feed(Flour.all[dice.below(3)])
   while starter.is_being_fed() {
-    gesture(edit starter, edit dice, is_drumming)
+    play_in_the_stream(edit starter, edit dice, is_drumming)
     starter.step(0.0)
     notebook.watch(starter)
   }
@@ -297,25 +285,12 @@ test "whatever the hand does before or during a pour, it all lands in the jar an
   expect starter.rise().to_fixed(1) == "1.0" and notebook.done == done
 }
 
-fn make_a_random_move(edit starter: Starter, edit dice: Rng) {
-  match dice.below(20) {
-    0..=5 => starter.hand.aim_at(Point(dice.float() - 0.5, dice.float() - 0.8) * 900.0)
-    6..=8 => starter.hand.press()
-    9..=10 => starter.hand.release()
-    11..=12 => starter.hand.tool = if dice.chance(0.5) { :spoon } else { :finger }
-    13..=14 => starter.thump()
-    15 => starter.feed(Flour.all[dice.below(3)])
-    16 => starter.warmth = Warmth.all[dice.below(3)]
-    else => leave(edit starter, 1)
-  }
-}
-
 test "any rough treatment keeps the rules, and keeps the paste in the kitchen" {
   set_time_limit(5m)
   seed = each(1..=6)
   var starter = aged(8, seed: seed), dice = random.new(seed), referee = Referee {}
   for _ in 0..50 {
-    make_a_random_move(edit starter, edit dice)
+    do_anything(edit starter, edit dice)
     hours = [0.0, 0.0, 0.0025, 1.0 / 60.0][dice.below(4)]
     for _ in 0..15 { referee.step(edit starter, hours) }
   }
@@ -326,31 +301,14 @@ test "any rough treatment keeps the rules, and keeps the paste in the kitchen" {
   )
 }
 
-type Fidget = thump | prod | stir | feed_and_thump
-
-fn fidget(edit starter: Starter, how: Fidget, edit dice: Rng) {
-  match how {
-    :thump => starter.thump()
-    :prod | :stir => {
-      starter.hand.tool = if how == :stir { :spoon } else { :finger }
-      starter.hand.aim_at(Point(dice.float() - 0.5, -dice.float()) * 400.0)
-      click(edit starter)
-    }
-    :feed_and_thump => {
-      starter.feed(:white)
-      starter.thump()
-    }
-  }
-}
-
 // A held key comes round about every other tick, and a quick finger every 13 to 20.
 test "no move throws a batch out of its jar, however quickly it's repeated" {
   set_time_limit(5m)
-  (how, ticks) = (each(Fidget.all), each(2, 14, 17, 20, 26))
+  (move, ticks) = (each(QuickMove.all), each(2, 14, 17, 20, 26))
   var starter = aged(each(3, 18)), dice = random.new(ticks)
   held = starter.paste.parcels.count(parcel => jar.holds(parcel.at))
   for _ in 0..600 / ticks {
-    fidget(edit starter, how, edit dice)
+    make_quick_move(edit starter, move, edit dice)
     rest(edit starter, ticks)
   }
 
