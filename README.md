@@ -130,7 +130,7 @@ The paste is 850 soft, sticky discs, tied by strands of gluten. Any of them can 
 | The yeast | culture, foam |
 | The physics | parcel, strands, paste, lid, hand, jar, air |
 | Baking | oven, loaf, shelf |
-| What's shown | outline, crumb, slice, smears, puffs, mood, notebook, camera |
+| What's shown | outline, pockets, slice, smears, puffs, mood, notebook, camera |
 | The page | kitchen (its state), app, stage, controls, readings, board, sound, picture/ |
 
 The page uses Stet's look, icons and shortcuts. It leaves extra/gestures, which is for panning and zooming and holds back a drag until it can't be a tap, where a finger has to act at once. It leaves toasts too, since a ticked-off deed should stay in its list, and not cover the controls. It leaves the dialog, which is modal, where the controls have to work while a loaf is open.

@@ -13,7 +13,7 @@ const lowest: F64 = jar.floor - 50.0
 const speed_in_air = 1700.0
 
 // The hand goes away after this many seconds with nothing to do.
-const patience = 1.8
+const seconds_until_leaving = 1.8
 
 // The hand counts as moving for this many ticks after the player moves it, which is half a second.
 const ticks_in_a_move = 30
@@ -30,7 +30,7 @@ pub data Hand {
   entry: F64? = none,
   is_down: Bool = false,
   push_left: F64 = 0.0,
-  seconds_idle: F64 = patience,
+  seconds_idle: F64 = seconds_until_leaving,
   ticks_since_moved: Int? = none,
   has_stood_aside: Bool = false,
 }
@@ -69,7 +69,7 @@ pub fn Hand.stumble(edit self) {
 }
 
 pub fn Hand.is_pushing(self) -> Bool { @is_down or @push_left > 0.0 }
-fn Hand.is_wanted(self) -> Bool { @is_pushing() or @seconds_idle < patience }
+fn Hand.is_wanted(self) -> Bool { @is_pushing() or @seconds_idle < seconds_until_leaving }
 pub fn Hand.needs_the_lid_open(self) -> Bool { @is_wanted() or @tip.y > -560.0 }
 
 // The arm leans toward the middle of the jar by this angle, to keep the fist clear of the glass.

@@ -27,8 +27,8 @@ pub var next_flour = Flour.white
 pub var mischief = Notebook()
 pub var breaths: List<Puff> = []
 
-// The batch as it was before the latest feed, which fades from the picture as it's thrown away.
-pub var discard: Starter? = none
+// The whole jar as it was before the latest feed, which fades from the picture as the pour begins.
+pub var old_jar: Starter? = none
 
 // The page says for itself when this can't be saved, since the usual notice would cover the
 // controls.
@@ -88,7 +88,7 @@ pub fn feed() {
   claim identical(@starter, rules.fed(old @starter, @next_flour))
 
   if @starter.is_being_fed() { return }
-  @discard = @starter
+  @old_jar = @starter
   @starter.feed(@next_flour)
 }
 
@@ -105,7 +105,7 @@ fn feed_and_bake() -> Loaf? {
 
   batch = copy @starter
   loaf = try oven.bake(edit @starter, @next_flour)
-  @discard = batch
+  @old_jar = batch
   loaf
 }
 

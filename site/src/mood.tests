@@ -8,7 +8,7 @@ test "the words follow a batch through its day" {
     moods.push(of(starter))
   }
 
-  expect moods == [:waking, :springy, :lively, :lifting, :bulging, :fragile, :spent]
+  expect moods == [:waking, :springy, :lively, :lifting, :ripe_and_lifting, :fragile, :spent]
 }
 
 test "a lid that the hand has opened isn't being lifted by the paste" {

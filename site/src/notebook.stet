@@ -8,10 +8,10 @@ import ./starter { Starter, flat_depth }
 
 pub table Deed | label: Str {
   bounce       | "Bounce a finger off a young batch"
-  knock_back   | "Stir half the gas out in one go"
+  stir         | "Stir half the gas out in one go"
   rattle       | "Break 30 walls with one thump"
   lift         | "Let it lift its lid"
-  spill        | "Let it creep down to the rubber band"
+  creep        | "Let it creep down to the rubber band"
   cave_in      | "Cave in an old batch with a finger"
   prize        | "Bake a prize loaf"
   mouse_hole   | "Bake a mouse hole"
@@ -21,8 +21,8 @@ pub table Deed | label: Str {
 const least_dent = 30.0
 
 // The paste is judged between these times, in seconds after the finger has let go.
-const settling_time = 0.5
-const patience = 5.0
+const judging_starts = 0.5
+const judging_ends = 5.0
 
 // It takes about this many units of gas to hold the paste up at the rim, and more for each parcel
 // that's been spilled.
@@ -45,14 +45,14 @@ data Dip {
   seconds_out: F64 = 0.0,
 }
 
-// `walls_broken` is the latest thump's count. `was_hand_in` is from the tick before. `has_risen`
-// says whether the batch has risen to the rim since it was fed.
+// `walls_broken` is the latest thump's count. `was_hand_in` is from the tick before.
+// `has_reached_rim` says whether the batch has risen that far since it was fed.
 pub type Notebook {
   pub readonly done: Set<Deed> = Set(),
   dip: Dip? = none,
   walls_broken: Int = 0,
   was_hand_in: Bool = false,
-  has_risen: Bool = false,
+  has_reached_rim: Bool = false,
 }
 
 pub fn Notebook.new() -> Notebook { Notebook {} }
@@ -60,20 +60,21 @@ pub fn Notebook.new() -> Notebook { Notebook {} }
 // Call this after every tick.
 pub fn Notebook.watch(edit self, starter: Starter) {
   // A bounce, a cave-in or a stir is ticked off only for a dip that has earned it.
-  claim every deed in [Deed.bounce, Deed.cave_in, Deed.knock_back] {
+  claim every deed in [Deed.bounce, Deed.cave_in, Deed.stir] {
     if @done.has(deed) and not (old @done).has(deed) { @dip is some(dip) and dip.deed() == deed }
   }
 
   // A batch has risen from when it's first at the rim on its own gas, until it's fed.
   spec is_held_up = starter.gas.trapped() >= 16_000 + 30 * starter.paste.spilled()
-  claim @has_risen
+  claim @has_reached_rim
     == (not starter.is_being_fed()
-      and (old @has_risen or (is_held_up and starter.level() <= -372.0)))
+      and (old @has_reached_rim or (is_held_up and starter.level() <= -372.0)))
 
   // Only a batch that has risen earns the deeds for letting it, and it earns them whenever it can.
   spec has_crept = max(starter.smears.left, starter.smears.right) > -177.0
-  claim @done.has(:lift) == ((old @done).has(:lift) or (@has_risen and starter.is_lifting_lid()))
-  claim @done.has(:spill) == ((old @done).has(:spill) or (@has_risen and has_crept))
+  claim @done.has(:lift)
+    == ((old @done).has(:lift) or (@has_reached_rim and starter.is_lifting_lid()))
+  claim @done.has(:creep) == ((old @done).has(:creep) or (@has_reached_rim and has_crept))
 
   // A pour earns nothing. That leaves out the thump's deed, which takes walls to break.
   claim if starter.is_being_fed() {
@@ -113,15 +114,16 @@ pub fn Notebook.watch(edit self, starter: Starter) {
   @count_walls(starter)
   if @walls_broken >= 30 { @done.add(:rattle) }
 
-  @has_risen = not starter.is_being_fed() and (@has_risen or is_risen_to_the_rim(starter))
-  if @has_risen {
+  @has_reached_rim =
+    not starter.is_being_fed() and (@has_reached_rim or is_held_at_the_rim(starter))
+  if @has_reached_rim {
     if starter.is_lifting_lid() { @done.add(:lift) }
-    if max(starter.smears.left, starter.smears.right) > jar.floor - flat_depth { @done.add(:spill) }
+    if max(starter.smears.left, starter.smears.right) > jar.floor - flat_depth { @done.add(:creep) }
   }
 
   if @dip?.tool != starter.hand.tool { @dip = none }
   if starter.is_being_fed() or starter.hand.has_stood_aside { @dip = none }
-  if @dip is some(dip) and dip.seconds_out > patience { @dip = none }
+  if @dip is some(dip) and dip.seconds_out > judging_ends { @dip = none }
   if edit @dip is some(dip) {
     dip.follow(starter)
     if dip.deed() is some(deed) { @done.add(deed) }
@@ -144,7 +146,7 @@ pub fn Notebook.note_bake(edit self, loaf: Loaf) {
 }
 
 // Throwing can get paste to the rim too, but it adds no gas.
-fn is_risen_to_the_rim(starter: Starter) -> Bool {
+fn is_held_at_the_rim(starter: Starter) -> Bool {
   starter.gas.trapped() >= gas_at_the_rim + gas_for_a_spill * starter.paste.spilled()
     and starter.level() <= jar.rim
 }
@@ -166,7 +168,7 @@ fn Notebook.begin_dip(edit self, starter: Starter) {
   if edit @dip is some(dip)
       and tool == :finger
       and dip.tool == tool
-      and dip.seconds_out < settling_time {
+      and dip.seconds_out < judging_starts {
     dip.seconds_out = 0.0
     return
   }
@@ -199,17 +201,17 @@ fn Dip.deed(self) -> Deed? {
   claim if result == Deed.cave_in { @dent >= 30.0 }
 
   // A stir is earned on letting go, by getting out at least half of 2,000 units or more.
-  claim (result == Deed.knock_back)
+  claim (result == Deed.stir)
     == (@tool == :spoon and @seconds_out > 0.0 and 2000 <= @trapped <= 2 * @stirred_out)
 
-  was_risen = @trapped >= 2000
-  has_settled = @seconds_out >= settling_time
+  had_enough_gas = @trapped >= 2000
+  has_settled = @seconds_out >= judging_starts
   is_back = has_settled and @deepest >= least_dent and @dent <= @deepest / 3.0
   is_down = has_settled and @dent >= least_dent
   match (@tool, @age) {
     (:finger, :young) if is_back and @kept > 0.85 => :bounce
-    (:finger, :sour) if is_down and was_risen and @kept < 0.85 => :cave_in
-    (:spoon, _) if @seconds_out > 0.0 and was_risen and 2 * @stirred_out >= @trapped => :knock_back
+    (:finger, :sour) if is_down and had_enough_gas and @kept < 0.85 => :cave_in
+    (:spoon, _) if @seconds_out > 0.0 and had_enough_gas and 2 * @stirred_out >= @trapped => :stir
     else => none
   }
 }

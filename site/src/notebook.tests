@@ -18,7 +18,7 @@ test "a prod is a bounce or a cave-in, depending on the batch" {
   var starter = aged(hours), notebook = Notebook()
   click(edit starter)
   notebook.follow(edit starter, 400)
-  expect [Deed.bounce, Deed.cave_in, Deed.knock_back].filter(it => notebook.done.has(it)) == [deed]
+  expect [Deed.bounce, Deed.cave_in, Deed.stir].filter(it => notebook.done.has(it)) == [deed]
 }
 
 test "a bounce is ticked off once the surface is back, with any flour" {
@@ -107,7 +107,7 @@ test "a prod only counts if both the surface and the gas do as its deed says" {
 test "a batch that's left alone only lifts its lid and spills" {
   var starter = aged(0), notebook = Notebook()
   notebook.follow(edit starter, 1800, hours: 24.0)
-  expect notebook.done == Set.of([Deed.lift, Deed.spill])
+  expect notebook.done == Set.of([Deed.lift, Deed.creep])
 }
 
 // The first screen's jar, raced to this many hours since it was fed.
@@ -117,7 +117,7 @@ fn Notebook.race_to(edit self, hours: F64, seed: Int) -> Starter {
   starter
 }
 
-fn Notebook.has_let_it_rise(self) -> Bool { @done.has(:lift) or @done.has(:spill) }
+fn Notebook.has_let_it_rise(self) -> Bool { @done.has(:lift) or @done.has(:creep) }
 
 fn Notebook.circle(edit self, edit starter: Starter) {
   starter.hand.press()
@@ -183,7 +183,7 @@ test "left alone, it lifts its lid at about seven and a half hours, and then cre
   set_time_limit(5m)
   (speed, crept_by) = each((Speed.slow, 11.0), (Speed.fast, 14.0), (Speed.racing, 20.0))
   var starter = under_way(each(2, 3)), notebook = Notebook(), was_lifted = false
-  while not notebook.done.has(:spill) {
+  while not notebook.done.has(:creep) {
     notebook.follow(edit starter, 1, hours: speed.hours_a_second * tick)
     if starter.is_lifting_lid() { was_lifted = true }
     expect notebook.done.has(:lift) == was_lifted
@@ -197,7 +197,7 @@ test "a batch that has risen can creep down at Pause" {
   var notebook = Notebook(), starter = notebook.race_to(12.0, each(2, 3))
   expect notebook.done == Set.of([Deed.lift])
   notebook.follow(edit starter, 720)
-  expect notebook.done == Set.of([Deed.lift, Deed.spill])
+  expect notebook.done == Set.of([Deed.lift, Deed.creep])
 }
 
 test "a batch that was splashed about earns both deeds once it has risen, and a feed starts over" {
@@ -206,7 +206,7 @@ test "a batch that was splashed about earns both deeds once it has risen, and a 
   notebook.circle(edit starter)
   notebook.follow(edit starter, 720)
   notebook.follow(edit starter, 750, hours: 5.0)
-  expect notebook.done.has(:lift) and notebook.done.has(:spill)
+  expect notebook.done.has(:lift) and notebook.done.has(:creep)
 
   notebook.done = Set()
   starter.feed(:white)
@@ -236,7 +236,7 @@ test "stirring counts, unless it was a feed that took the gas away" {
 
   starter.hand.release()
   notebook.follow(edit starter, 60)
-  expect notebook.done.has(:knock_back) != is_fed
+  expect notebook.done.has(:stir) != is_fed
 }
 
 // Stirs hard for eight seconds and lets go. It returns the units that puffed out.
@@ -261,7 +261,7 @@ test "a hard stir counts at every speed, however much gas the yeast makes meanwh
   var starter = aged(6), notebook = Notebook()
   trapped = starter.gas.trapped()
   expect notebook.stir(edit starter, each(Speed.all)) > trapped / 2
-  expect notebook.done.has(:knock_back)
+  expect notebook.done.has(:stir)
 }
 
 test "a hard stir gets too little out of a four-hour batch" {
@@ -269,7 +269,7 @@ test "a hard stir gets too little out of a four-hour batch" {
   var starter = aged(4, seed: each(1, 2)), notebook = Notebook()
   expect F64(starter.gas.trapped()).is_near(6000.0, 50.0)
   expect 1450 < notebook.stir(edit starter, :paused) < 2550
-  expect not notebook.done.has(:knock_back)
+  expect not notebook.done.has(:stir)
 }
 
 test "a thump in the middle of a stir isn't credited with the spoon's walls" {
@@ -281,7 +281,7 @@ test "a thump in the middle of a stir isn't credited with the spoon's walls" {
 
 test "a stir takes half of at least 2,000 units, and waits for the spoon to be let go" {
   stir = Dip { tool: :spoon, trapped: 2000, surface: [], stirred_out: 1000, seconds_out: tick }
-  expect stir.deed() == Deed.knock_back
+  expect stir.deed() == Deed.stir
   expect Dip { ..stir, trapped: 1999 }.deed() is none
   expect Dip { ..stir, trapped: 2001, kept: 0.0 }.deed() is none
   expect Dip { ..stir, seconds_out: 0.0 }.deed() is none
@@ -321,11 +321,10 @@ test "in any play, at any speed, deeds are ticked off just when the scorer says"
       scorer.step(edit starter, hours)
 
       // Each try has to earn its deed afresh.
-      if starter.events.has(:touched) { _ = notebook.done.swap_remove(:knock_back) }
+      if starter.events.has(:touched) { _ = notebook.done.swap_remove(:stir) }
       if starter.events.has(:thumped) { _ = notebook.done.swap_remove(:rattle) }
       notebook.watch(starter)
-      expect (seed, moment, notebook.done.has(:knock_back))
-        == (seed, moment, scorer.has_earned_stir)
+      expect (seed, moment, notebook.done.has(:stir)) == (seed, moment, scorer.has_earned_stir)
       if scorer.trapped is some(trapped) {
         expect notebook.dip?.trapped == trapped and notebook.dip?.stirred_out == scorer.stirred_out
       }

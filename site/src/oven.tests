@@ -5,7 +5,7 @@ import ./notebook { Deed, Notebook }
 import ./paste { tick }
 
 // The gas in each pocket that a bake threw away, by where it was, and in each that it knocked back.
-data Discard {
+data Fates {
   inside: List<Int> = [],
   above: List<Int> = [],
   spilled: List<Int> = [],
@@ -13,23 +13,23 @@ data Discard {
 }
 
 // This goes by which parcels were moved, and not by the count of gas.
-fn discard_between(before: Starter, after: Starter) -> Discard {
-  var discard = Discard {}
+fn fates_between(before: Starter, after: Starter) -> Fates {
+  var fates = Fates {}
   for pocket, units in before.gas.pockets {
     at = before.paste.parcels[pocket].at
     if units == 0 { continue }
     if after.paste.parcels[pocket].at == at {
-      discard.knocked_back.push(units)
+      fates.knocked_back.push(units)
     } else if at.y <= -372.0 {
-      discard.above.push(units)
+      fates.above.push(units)
     } else if at.x.abs() >= 155.0 {
-      discard.spilled.push(units)
+      fates.spilled.push(units)
     } else {
-      discard.inside.push(units)
+      fates.inside.push(units)
     }
   }
 
-  discard
+  fates
 }
 
 test "a batch that's left alone bakes into the loaf for its hour, and the count follows" {
@@ -53,16 +53,16 @@ test "a batch that's left alone bakes into the loaf for its hour, and the count 
   expect starter.culture.flour == :rye and starter.paste.spilled() == 0
   if hours == 3 { expect 95 <= loaf.holes.size <= 120 }
 
-  discard = discard_between(before, starter)
-  expect loaf.holes.sorted() == (discard.inside + discard.above).sorted()
-  if hours <= 7 { expect discard.spilled.is_empty() }
-  if hours == 10 { expect not discard.above.is_empty() }
-  if hours == 14 { expect not discard.spilled.is_empty() }
+  fates = fates_between(before, starter)
+  expect loaf.holes.sorted() == (fates.inside + fates.above).sorted()
+  if hours <= 7 { expect fates.spilled.is_empty() }
+  if hours == 10 { expect not fates.above.is_empty() }
+  if hours == 14 { expect not fates.spilled.is_empty() }
 
   (was, now) = (before.gas, starter.gas)
-  unbaked = discard.spilled + discard.knocked_back
+  unbaked = fates.spilled + fates.knocked_back
   gone = loaf.gas() + unbaked.sum()
-  expect not discard.knocked_back.is_empty() and now.trapped() == 0
+  expect not fates.knocked_back.is_empty() and now.trapped() == 0
   expect was.trapped() - now.trapped() == gone and now.made == was.made
   expect was.pocket_count() - now.pocket_count() == loaf.holes.size + unbaked.size
   expect now.escaped - was.escaped == gone + was.dissolved - now.dissolved

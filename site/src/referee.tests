@@ -11,14 +11,14 @@ import ./starter { Event, Starter, fermented }
 pub data Referee { joined: Int = 0, burst: Int = 0, opened: Int = 0, spared: Int = 0 }
 
 pub fn Referee.step(edit self, edit starter: Starter, hours: F64) {
-  risen = fermented(starter, hours)
-  expect_fair_yeast(starter, risen, hours)
+  after_yeast = fermented(starter, hours)
+  expect_fair_yeast(starter, after_yeast, hours)
   starter.step(hours)
 
-  var pockets = copy risen.gas.pockets, events = List<Event>()
-  toughness = risen.culture.gluten() * (1.0 - 0.55 * risen.jolt)
-  @join(risen, toughness, edit pockets, edit events)
-  @vent(risen, starter, toughness, edit pockets, edit events)
+  var pockets = copy after_yeast.gas.pockets, events = List<Event>()
+  toughness = after_yeast.culture.gluten() * (1.0 - 0.55 * after_yeast.jolt)
+  @join(after_yeast, toughness, edit pockets, edit events)
+  @vent(after_yeast, starter, toughness, edit pockets, edit events)
 
   // This names the first pocket that's wrong, and not all 850.
   for pocket, units in pockets {
@@ -27,28 +27,32 @@ pub fn Referee.step(edit self, edit starter: Starter, hours: F64) {
 
   expect starter.events.filter(event => event is :joined(_) | :vented(_, _)) == events
   seen = events.sum(event => if event is :vented(_, units) { units } else { 0 })
-  expect starter.gas.escaped == risen.gas.escaped + seen
-  expect starter.gas.made == risen.gas.made and starter.gas.dissolved == risen.gas.dissolved
-  expect_ready_for_the_next(risen, starter)
+  expect starter.gas.escaped == after_yeast.gas.escaped + seen
+  expect starter.gas.made == after_yeast.gas.made
+    and starter.gas.dissolved == after_yeast.gas.dissolved
+  expect_ready_for_the_next(after_yeast, starter)
 }
 
 // The yeast rounds by chance, so this allows a unit each way for swelling and for leaking, and a
 // few for starting a pocket. While no hours pass, it allows nothing.
-fn expect_fair_yeast(before: Starter, risen: Starter, hours: F64) {
-  if hours == 0.0 { expect risen.gas == before.gas }
-  made = risen.gas.made - before.gas.made
-  expect F64(made).is_near((before.culture.food - risen.culture.food) * 40_000.0, 1.0)
+fn expect_fair_yeast(before: Starter, after_yeast: Starter, hours: F64) {
+  if hours == 0.0 { expect after_yeast.gas == before.gas }
+  made = after_yeast.gas.made - before.gas.made
+  expect F64(made).is_near((before.culture.food - after_yeast.culture.food) * 40_000.0, 1.0)
 
-  porosity = (1.0 - risen.culture.gluten()).powi(3)
-  seeped = F64(risen.gas.escaped - before.gas.escaped)
-  expect seeped.is_near((F64(risen.gas.dissolved) + seeped) * (0.12 + 5.0 * porosity) * hours, 1.0)
+  porosity = (1.0 - after_yeast.culture.gluten()).powi(3)
+  seeped = F64(after_yeast.gas.escaped - before.gas.escaped)
+  expect seeped.is_near(
+    (F64(after_yeast.gas.dissolved) + seeped) * (0.12 + 5.0 * porosity) * hours,
+    1.0,
+  )
 
   surplus =
     F64(max(0, before.gas.dissolved + made - before.warmth.solubility)) * min(1.0, 4.0 * hours)
   all_walls = before.paste.parcels.sum(parcel => parcel.hollow) + 60.0
   leak = (0.01 + 0.25 * porosity) * hours
   for pocket, parcel in before.paste.parcels {
-    (held, now) = (F64(before.gas.pockets[pocket]), F64(risen.gas.pockets[pocket]))
+    (held, now) = (F64(before.gas.pockets[pocket]), F64(after_yeast.gas.pockets[pocket]))
     if held == 0.0 and now == 0.0 { continue }
     if held == 0.0 { expect not parcel.is_exposed }
     swollen = held + surplus * parcel.hollow / all_walls
@@ -59,15 +63,15 @@ fn expect_fair_yeast(before: Starter, risen: Starter, hours: F64) {
 
 fn Referee.join(
   edit self,
-  risen: Starter,
+  after_yeast: Starter,
   toughness: F64,
   edit pockets: List<Int>,
   edit events: List<Event>,
 ) {
-  for strand in risen.paste.strands {
+  for strand in after_yeast.paste.strands {
     (first, second) = (strand.first, strand.second)
     if pockets[first] == 0 or pockets[second] == 0 { continue }
-    if not geometry.wall_fails(risen.paste.parcels, first, second, toughness) { continue }
+    if not geometry.wall_fails(after_yeast.paste.parcels, first, second, toughness) { continue }
     both = pockets[first] + pockets[second]
     pockets[first] = if pockets[first] >= pockets[second] { both } else { 0 }
     pockets[second] = both - pockets[first]
@@ -78,17 +82,17 @@ fn Referee.join(
 
 fn Referee.vent(
   edit self,
-  risen: Starter,
+  after_yeast: Starter,
   after: Starter,
   toughness: F64,
   edit pockets: List<Int>,
   edit events: List<Event>,
 ) {
-  is_exposed = geometry.exposed(risen.paste.parcels)
-  gluten = risen.culture.gluten()
-  is_pushed = risen.hand.is_down or risen.hand.push_left > 0.0
+  is_exposed = geometry.exposed(after_yeast.paste.parcels)
+  gluten = after_yeast.culture.gluten()
+  is_pushed = after_yeast.hand.is_down or after_yeast.hand.push_left > 0.0
   var poked = List<Event>()
-  for pocket, parcel in risen.paste.parcels {
+  for pocket, parcel in after_yeast.paste.parcels {
     if pockets[pocket] == 0 { continue }
     expect parcel.is_exposed == is_exposed[pocket]
     if not is_exposed[pocket] { continue }

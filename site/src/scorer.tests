@@ -18,13 +18,16 @@ pub data Scorer {
 }
 
 pub fn Scorer.step(edit self, edit starter: Starter, hours: F64) {
-  risen = fermented(starter, hours)
+  after_yeast = fermented(starter, hours)
   starter.step(hours)
   @now += 1
-  if sent_to(risen.hand, risen.hand.aim) != sent_to(risen.hand, @aim) { @moved_at = @now }
-  @aim = risen.hand.aim
-  @score_stir(risen, starter)
-  @score_thump(risen, starter)
+  if sent_to(after_yeast.hand, after_yeast.hand.aim) != sent_to(after_yeast.hand, @aim) {
+    @moved_at = @now
+  }
+
+  @aim = after_yeast.hand.aim
+  @score_stir(after_yeast, starter)
+  @score_thump(after_yeast, starter)
 }
 
 // A tool that's in the paste goes only so shallow and so deep, wherever it's aimed.
@@ -34,30 +37,33 @@ fn sent_to(hand: Hand, aim: Point) -> Point {
   Point(aim.x, min(max(aim.y, entry + 60.0), min(entry + deepest, -64.0)))
 }
 
-// `risen` has had the yeast's turn, so whatever its pockets then lose has burst or been opened.
-fn Scorer.score_stir(edit self, risen: Starter, after: Starter) {
-  if risen.hand.entry is none and after.hand.entry is not none {
-    @trapped = risen.gas.trapped()
+// Whatever the pockets lose after the yeast's turn has burst or been opened.
+fn Scorer.score_stir(edit self, after_yeast: Starter, after: Starter) {
+  if after_yeast.hand.entry is none and after.hand.entry is not none {
+    @trapped = after_yeast.gas.trapped()
     @stirred_out = 0
     @has_earned_stir = false
   }
 
-  if risen.hand.push_left == 0.45 { @is_held_over = false }
-  if risen.pour_left > 0.0 { @is_held_over = true }
+  if after_yeast.hand.push_left == 0.45 { @is_held_over = false }
+  if after_yeast.pour_left > 0.0 { @is_held_over = true }
   if after.hand.tool != :spoon or @is_held_over { @trapped = none }
   trapped = @trapped else return
   if after.hand.entry is none {
     @has_earned_stir = trapped >= 2000 and F64(@stirred_out) >= F64(trapped) / 2.0
     @trapped = none
   } else if @moved_at is some(then) and @now - then < 30 {
-    @stirred_out += risen.gas.trapped() - after.gas.trapped()
+    @stirred_out += after_yeast.gas.trapped() - after.gas.trapped()
   }
 }
 
 // A wall can be the thump's only if the hand is out of the paste, and has left no strain in it.
-fn Scorer.score_thump(edit self, risen: Starter, after: Starter) {
-  if risen.jolt == 1.0 { @walls_broken = 0 }
-  if after.jolt == 0.0 or risen.hand.entry is not none or after.hand.entry is not none { return }
-  expect risen.paste.parcels.all(parcel => parcel.strain == 0.0)
+fn Scorer.score_thump(edit self, after_yeast: Starter, after: Starter) {
+  if after_yeast.jolt == 1.0 { @walls_broken = 0 }
+  if after.jolt == 0.0 or after_yeast.hand.entry is not none or after.hand.entry is not none {
+    return
+  }
+
+  expect after_yeast.paste.parcels.all(parcel => parcel.strain == 0.0)
   @walls_broken += after.events.count(event => event is :joined(_))
 }

@@ -65,8 +65,8 @@ pub fn Starter.new(seed: Int) -> Starter {
 
 // Moves on by one tick, in which `hours` pass for the yeast.
 pub fn Starter.step(edit self, hours: F64) {
-  spec risen = fermented(old self, hours)
-  spec gluten = risen.culture.gluten()
+  spec after_yeast = fermented(old self, hours)
+  spec gluten = after_yeast.culture.gluten()
   spec toughness = rules.toughness(gluten, old @jolt)
   spec found = walls.find(old @paste, toughness)
 
@@ -77,7 +77,7 @@ pub fn Starter.step(edit self, hours: F64) {
     if is_poked or rules.has_outgrown_skin(parcel, pocket, toughness) {
       @gas.pockets[pocket] == 0
     } else {
-      @gas.pockets[pocket] == rules.after_joins(risen.gas.pockets, found, pocket)
+      @gas.pockets[pocket] == rules.after_joins(after_yeast.gas.pockets, found, pocket)
     }
   }
 
@@ -85,25 +85,25 @@ pub fn Starter.step(edit self, hours: F64) {
   claim every pocket, parcel in old @paste.parcels {
     parcel.is_exposed
       or found.any(wall => wall.borders(pocket) and wall.stretch > wall.strength)
-      or @gas.pockets[pocket] == risen.gas.pockets[pocket]
+      or @gas.pockets[pocket] == after_yeast.gas.pockets[pocket]
   }
 
   // A hand that isn't being pushed opens no pocket, wherever it goes, and never starts by itself.
   claim if not rules.is_pushed(old @hand) {
     not rules.is_pushed(@hand) and every pocket, parcel in old @paste.parcels {
       rules.has_outgrown_skin(parcel, pocket, toughness)
-        or @gas.pockets[pocket] == rules.after_joins(risen.gas.pockets, found, pocket)
+        or @gas.pockets[pocket] == rules.after_joins(after_yeast.gas.pockets, found, pocket)
     }
   }
 
   // So the gas that the pockets lose has all escaped.
-  claim @gas.made == risen.gas.made and @gas.dissolved == risen.gas.dissolved
+  claim @gas.made == after_yeast.gas.made and @gas.dissolved == after_yeast.gas.dissolved
 
   // The yeast's turn is just what it would be with the hand away, so it can't do a poke's work.
-  claim identical(risen.gas, fermented(Starter { ..old self, hand: Hand {} }, hours).gas)
+  claim identical(after_yeast.gas, fermented(Starter { ..old self, hand: Hand {} }, hours).gas)
 
   // The hand can't weaken the whole jar for the next tick, by its gluten or by a jolt.
-  claim identical(@culture, risen.culture)
+  claim identical(@culture, after_yeast.culture)
   claim identical(@jolt, max(0.0, old @jolt - 2.5 * tick))
 
   // During a pour the hand is out of the paste, and saves up no poke for afterward.
@@ -150,9 +150,9 @@ fn Starter.move_paste(edit self, hours: F64, probe: Probe?) {
 
 // The jar as it is once the yeast has had its turn in a tick. This is for claims and tests.
 pub fn fermented(starter: Starter, hours: F64) -> Starter {
-  var risen = copy starter
-  risen.ferment(hours)
-  risen
+  var after = copy starter
+  after.ferment(hours)
+  after
 }
 
 // The gas that went straight from pockets to the air in the latest tick.

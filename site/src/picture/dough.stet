@@ -1,7 +1,7 @@
 // The paste, and the pockets in it.
 import browser
 import math { tau }
-import ../crumb
+import ../pockets
 import ../culture { Culture }
 import ../jar
 import ../outline
@@ -63,14 +63,14 @@ fn draw_bran(pen: Pen, starter: Starter) {
 // Each pocket is a shaded hollow, with light pooling at its bottom and a wet glint near its top.
 fn draw_pockets(pen: Pen, starter: Starter) {
   (shadows, hollows, pools, glints) = (Path2D(), Path2D(), Path2D(), Path2D())
-  for hole in crumb.holes(starter) {
-    add_blob(shadows, hole.corners())
-    if hole.radius < 2.5 { continue }
-    add_blob(hollows, hole.corners(scale: 0.84, shift: Point(0.06, 0.12)))
-    if hole.radius < 6.0 { continue }
-    add_blob(pools, hole.corners(scale: 0.58, shift: Point(0.14, 0.27)))
-    glint = hole.center + Point(-0.38, -0.42) * hole.radius
-    size = hole.radius.sqrt()
+  for shape in pockets.shapes(starter) {
+    add_blob(shadows, shape.corners())
+    if shape.radius < 2.5 { continue }
+    add_blob(hollows, shape.corners(scale: 0.84, shift: Point(0.06, 0.12)))
+    if shape.radius < 6.0 { continue }
+    add_blob(pools, shape.corners(scale: 0.58, shift: Point(0.14, 0.27)))
+    glint = shape.center + Point(-0.38, -0.42) * shape.radius
+    size = shape.radius.sqrt()
     glints.move_to(glint.x, glint.y)
     glints.ellipse(glint.x, glint.y, size * 0.62, size * 0.28, -0.75, 0, tau)
   }

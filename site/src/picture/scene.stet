@@ -22,7 +22,7 @@ fn draw_jar(pen: Pen, starter: Starter) {
   if not Window.matches_media("(prefers-reduced-motion: reduce)") { rattle(pen, starter.jolt) }
   glass.draw_back(pen)
   arm.draw(pen, starter.hand, 1.0)
-  draw_discard(pen, pour_seconds - starter.pour_left)
+  draw_old_jar(pen, pour_seconds - starter.pour_left)
   dough.draw(pen, starter)
 
   // A buried tool shows faintly through the paste, so that the player doesn't lose it.
@@ -31,9 +31,9 @@ fn draw_jar(pen: Pen, starter: Starter) {
   glass.draw_lid(pen, starter.paste.lid)
 }
 
-fn draw_discard(pen: Pen, seconds: F64) {
+fn draw_old_jar(pen: Pen, seconds: F64) {
   if seconds >= 0.6 { return }
-  batch = kitchen.discard else return
+  batch = kitchen.old_jar else return
   pen.save()
   pen.global_alpha = 1.0 - seconds / 0.6
   pen.translate(0, -500.0 * seconds * seconds)

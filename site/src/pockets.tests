@@ -1,15 +1,15 @@
 import ./batches { aged, rest }
 
-fn Hole.reach_along(self, direction: Point) -> F64 {
+fn Shape.reach_along(self, direction: Point) -> F64 {
   @corners().map(corner => (corner - @center).dot(direction)).max() else 0.0
 }
 
 test "each pocket is drawn once, at the size of its gas, and apart from every other" {
   var starter = aged(11)
   rest(edit starter, 600)
-  drawn = holes(starter)
+  drawn = shapes(starter)
   expect drawn.size == starter.gas.pocket_count()
-  area = drawn.sum(hole => tau / 2.0 * hole.radius * hole.radius)
+  area = drawn.sum(shape => tau / 2.0 * shape.radius * shape.radius)
   expect area.is_near(3.3 * F64(starter.gas.trapped()), 1.0)
 
   for place, first in drawn {
@@ -29,17 +29,18 @@ test "knocked-back pockets of every size shrink away in the jar over a second an
   starter.thump()
   rest(edit starter, 3)
   starter.feed(:white)
-  radii = holes(starter).map(hole => hole.radius)
+  radii = shapes(starter).map(shape => shape.radius)
   expect radii.size > 10
   for ticks in 1..90 {
     rest(edit starter, 1)
-    drawn = holes(starter)
+    drawn = shapes(starter)
     expect drawn.size == radii.size
-    for i, hole in drawn {
-      expect hole.radius.is_near(radii[i] * F64(90 - ticks) / 90.0, 1e-6) and jar.holds(hole.center)
+    for i, shape in drawn {
+      expect shape.radius.is_near(radii[i] * F64(90 - ticks) / 90.0, 1e-6)
+        and jar.holds(shape.center)
     }
   }
 
   rest(edit starter, 2)
-  expect holes(starter).is_empty()
+  expect shapes(starter).is_empty()
 }
