@@ -119,7 +119,7 @@ fn expect_ready_for_the_next(before: Starter, after: Starter) {
   var earlier = List<Int>()
 
   // Empty pockets shrink steadily over the first second and a half of a pour, which takes 3.4.
-  ticks_to_shrink = ((before.pour_left - 1.9) * 60.0).round()
+  ticks_to_shrink = ((before.pour.seconds_left - 1.9) * 60.0).round()
   for pocket, parcel in after.paste.parcels {
     was = before.paste.parcels[pocket]
     full_size = (F64(after.gas.pockets[pocket]) * 3.3 / pi).sqrt()

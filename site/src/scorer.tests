@@ -46,7 +46,7 @@ fn Scorer.score_stir(edit self, after_yeast: Starter, after: Starter) {
   }
 
   if after_yeast.hand.push_left == 0.45 { @is_held_over = false }
-  if after_yeast.pour_left > 0.0 { @is_held_over = true }
+  if after_yeast.pour.seconds_left > 0.0 { @is_held_over = true }
   if after.hand.tool != :spoon or @is_held_over { @trapped = none }
   trapped = @trapped else return
   if after.hand.entry is none {

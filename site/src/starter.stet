@@ -8,6 +8,7 @@ import ./hand { Hand }
 import ./jar
 import ./paste { Paste, parcel_count, parcels_kept, tick }
 import ./point { Point }
+import ./pour { Pour }
 import ./probe { Probe }
 import ./rules
 import ./smears { Smears }
@@ -16,23 +17,14 @@ import ./walls
 // How deep the paste is when it has no gas in it. The rubber band round the jar marks this.
 pub const flat_depth = 163.0
 
-pub const pour_seconds = 3.4
-
-// Knocked-back pockets shrink for this long at the start of a pour, until the fresh paste lands.
-const deflating_seconds = 1.5
-
-// The paste is leveled for this long at the end of a pour, as the last of it lands.
-const leveling_seconds = 0.9
-
 // Gluten that's weaker than this can't hold up a finger, which sinks while things keep breaking.
 const rotten = 0.42
 
 // Something that the player should see or hear.
 pub type Event = joined(units: Int) | vented(at: Point, units: Int) | touched | thumped
 
-// `jolt` is 1 at a thump, and soon dies away. `pour_left` is the seconds until a feed is over.
-// `events` has what happened in the latest tick. Of all that decides where gas goes, other files
-// can write only the hand and the warmth.
+// `jolt` is 1 at a thump, and soon dies away. `events` has what happened in the latest tick. Of all
+// that decides where gas goes, other files can write only the hand and the warmth.
 pub type Starter {
   pub readonly culture: Culture = Culture {},
   pub warmth: Warmth = :mild,
@@ -42,7 +34,7 @@ pub type Starter {
   rng: Rng,
   pub hand: Hand = Hand {},
   pub readonly jolt: F64 = 0.0,
-  pub readonly pour_left: F64 = 0.0,
+  pub readonly pour: Pour = Pour.over(),
   pub smears: Smears = Smears(),
   pub readonly events: List<Event> = [],
 }
@@ -130,22 +122,22 @@ fn Starter.move_paste(edit self, hours: F64, probe: Probe?) {
   claim identical(@gas, old @gas) and identical(@hand, old @hand)
   claim identical(@culture, old @culture) and identical(@jolt, max(0.0, old @jolt - 2.5 * tick))
 
-  deflating_left = deflating_seconds - (pour_seconds - @pour_left)
+  deflating_left = @pour.deflating_left()
   for pocket, edit parcel in @paste.parcels {
     units = @gas.pockets[pocket]
-    if units == 0 and deflating_left > 0.0 {
-      parcel.deflate(deflating_left, tick)
+    if units == 0 and deflating_left is some(seconds_left) {
+      parcel.deflate(seconds_left, tick)
     } else {
       parcel.fit(units, tick)
     }
   }
 
-  if 0.0 < @pour_left < leveling_seconds { @paste.level_off(@level()) }
+  if @pour.is_leveling() { @paste.level_off(@level()) }
   @paste.flow(@culture.freshness, hours, probe: probe)
   @survey()
   @jolt = max(0.0, @jolt - 2.5 * tick)
-  if 0.0 < @pour_left <= tick { @paste.knit() }
-  @pour_left = max(0.0, @pour_left - tick)
+  if @pour.is_in_last_tick() { @paste.knit() }
+  @pour.pass_a_tick()
 }
 
 // The jar as it is once the yeast has had its turn in a tick. This is for claims and tests.
@@ -160,7 +152,7 @@ pub fn Starter.vented(self) -> Int {
   @events.sum(event => if event is :vented(_, units) { units } else { 0 })
 }
 
-pub fn Starter.is_being_fed(self) -> Bool { @pour_left > 0.0 }
+pub fn Starter.is_being_fed(self) -> Bool { @pour.is_under_way() }
 
 // Swaps most of the paste for fresh, and knocks back the rest.
 pub fn Starter.feed(edit self, flour: Flour) {
@@ -193,7 +185,7 @@ pub fn Starter.feed(edit self, flour: Flour) {
   @gas.fizz(@gas.dissolved * (parcel_count - parcels_kept) / parcel_count)
   @culture.feed(flour)
   @smears = Smears()
-  @pour_left = pour_seconds
+  @pour = Pour.begun()
   @survey()
 }
 

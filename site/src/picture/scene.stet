@@ -3,13 +3,15 @@ import browser
 import ../camera { Camera }
 import ../kitchen
 import ../point { Point }
-import ../starter { Starter, pour_seconds }
+import ../starter { Starter }
 import ./arm
 import ./breath
 import ./brush { Pen }
 import ./dough
 import ./glass
 import ./room
+
+const fading_seconds = 0.6
 
 pub fn draw(pen: Pen) {
   camera = aim(pen)
@@ -22,7 +24,7 @@ fn draw_jar(pen: Pen, starter: Starter) {
   if not Window.matches_media("(prefers-reduced-motion: reduce)") { rattle(pen, starter.jolt) }
   glass.draw_back(pen)
   arm.draw(pen, starter.hand, 1.0)
-  draw_old_jar(pen, pour_seconds - starter.pour_left)
+  draw_old_jar(pen, starter.pour.seconds_gone())
   dough.draw(pen, starter)
 
   // A buried tool shows faintly through the paste, so that the player doesn't lose it.
@@ -31,13 +33,14 @@ fn draw_jar(pen: Pen, starter: Starter) {
   glass.draw_lid(pen, starter.paste.lid)
 }
 
+// The old jar lifts and fades as a pour begins. `seconds` counts from the press.
 fn draw_old_jar(pen: Pen, seconds: F64) {
-  if seconds >= 0.6 { return }
-  batch = kitchen.old_jar else return
+  if seconds >= fading_seconds { return }
+  old_jar = kitchen.old_jar else return
   pen.save()
-  pen.global_alpha = 1.0 - seconds / 0.6
+  pen.global_alpha = 1.0 - seconds / fading_seconds
   pen.translate(0, -500.0 * seconds * seconds)
-  dough.draw(pen, batch)
+  dough.draw(pen, old_jar)
   pen.restore()
 }
 
