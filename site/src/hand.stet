@@ -12,6 +12,10 @@ const lowest: F64 = jar.floor - 50.0
 
 const speed_in_air = 1700.0
 
+// The hand's speed is its distance from its goal, times one of these.
+const gentle_pull = 6.0
+const firm_pull = 14.0
+
 // The hand goes away after this many seconds with nothing to do.
 const seconds_until_leaving = 1.8
 
@@ -89,11 +93,10 @@ pub fn Hand.move(edit self, air: Air, lid_angle: F64, seconds: F64) {
   }
 
   @count_time(seconds)
-  goal = if @is_wanted() and lid_angle > 0.9 { @goal(air) } else { Point(@aim.x, away) }
+  goal = if @is_wanted() and lid_angle > 0.9 { @goal(air) } else { @way_out() }
   is_in_paste = @entry is not none or (not @is_pushing() and @tip.y > @brink(air) - 30.0)
   top_speed = if is_in_paste { 300.0 } else { speed_in_air }
-  @velocity = ((goal - @tip) * (if @is_pushing() { 14.0 } else { 6.0 })).limited_to(top_speed)
-  @tip += @velocity * seconds
+  @head_for(goal, if @is_pushing() { firm_pull } else { gentle_pull }, top_speed, seconds)
 }
 
 // Lifts the hand out of the way of a pour, and forgets any click. If it's still held down when the
@@ -103,9 +106,15 @@ pub fn Hand.stand_aside(edit self, seconds: F64) {
   @push_left = 0.0
   @has_stood_aside = true
   @count_time(seconds)
-  @velocity = ((Point(@aim.x, away) - @tip) * 6.0).limited_to(speed_in_air)
+  @head_for(@way_out(), gentle_pull, speed_in_air, seconds)
+}
+
+fn Hand.head_for(edit self, goal: Point, pull: F64, top_speed: F64, seconds: F64) {
+  @velocity = ((goal - @tip) * pull).limited_to(top_speed)
   @tip += @velocity * seconds
 }
+
+fn Hand.way_out(self) -> Point { Point(@aim.x, away) }
 
 fn Hand.count_time(edit self, seconds: F64) {
   @seconds_idle = if @is_pushing() { 0.0 } else { @seconds_idle + seconds }

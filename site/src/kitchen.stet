@@ -87,9 +87,13 @@ pub fn choose_flour(chosen: Flour) { @next_flour = chosen }
 pub fn feed() {
   claim identical(@starter, rules.fed(old @starter, @next_flour))
 
-  if @starter.is_being_fed() { return }
-  @old_jar = @starter
+  keep_the_old_jar()
   @starter.feed(@next_flour)
+}
+
+// A feed or a bake does nothing during a pour, so the jar that's still fading stays.
+fn keep_the_old_jar() {
+  if not @starter.is_being_fed() { @old_jar = @starter }
 }
 
 pub fn bake() {
@@ -103,10 +107,8 @@ pub fn bake() {
 fn feed_and_bake() -> Loaf? {
   claim identical(@starter, rules.fed(old @starter, @next_flour))
 
-  batch = copy @starter
-  loaf = try oven.bake(edit @starter, @next_flour)
-  @old_jar = batch
-  loaf
+  keep_the_old_jar()
+  oven.bake(edit @starter, @next_flour)
 }
 
 pub fn open(loaf: Loaf) {

@@ -109,11 +109,16 @@ pub fn Starter.step(edit self, hours: F64) {
   if @jolt == 1.0 { @events.push(:thumped) }
   @join_pockets()
   @burst_skins()
+
+  // A tool opens pockets only while it's pushed, up to and including the tick in which that ends.
+  // It shoves the paste whenever it's in the way, even if it only hovers.
   is_poking = @hand.is_pushing()
-  probe = @move_hand()
-  if is_poking { @poke(@hand.probe()) }
+  is_in_the_way = @move_hand()
+  probe = @hand.probe()
+  @strain_walls(probe)
+  if is_poking { @poke(probe) }
   if @culture.gluten() < rotten and not @events.is_empty() { @hand.stumble() }
-  @move_paste(hours, probe)
+  @move_paste(hours, if is_in_the_way { probe } else { none })
 }
 
 fn Starter.move_paste(edit self, hours: F64, probe: Probe?) {
@@ -207,21 +212,33 @@ pub fn Starter.thump(edit self) {
 // The strength that walls and skins have just now.
 pub fn Starter.toughness(self) -> F64 { @culture.gluten() * (1.0 - 0.55 * @jolt) }
 
-// Returns the part of the hand that can meet the paste, or none if the hand is away.
-fn Starter.move_hand(edit self) -> Probe? {
+// Moves the hand, and holds the lid open for it or for a pour. Returns whether the hand is in the
+// paste's way, which it isn't if it's out of sight or standing aside.
+fn Starter.move_hand(edit self) -> Bool {
   claim if not rules.is_pushed(old @hand) { not rules.is_pushed(@hand) and @hand.entry is none }
-  claim rules.have_kept_shape(old @paste.parcels, @paste.parcels)
+  claim identical(@paste.parcels, old @paste.parcels)
+
+  if @is_being_fed() {
+    @hand.stand_aside(tick)
+    @paste.lid.is_held = true
+    return false
+  }
 
   was_clear = @hand.entry is none
-  if @is_being_fed() { @hand.stand_aside(tick) } else { @hand.move(@air, @paste.lid.angle, tick) }
+  @hand.move(@air, @paste.lid.angle, tick)
   if was_clear and @hand.entry is not none { @events.push(:touched) }
-  @paste.lid.is_held = @hand.needs_the_lid_open() or @is_being_fed()
-  (probe, gluten) = (@hand.probe(), @culture.gluten())
+  @paste.lid.is_held = @hand.needs_the_lid_open()
+  @paste.lid.is_held
+}
+
+// A tool that's pushed into the paste strains the walls near it, which the next tick will judge.
+fn Starter.strain_walls(edit self, probe: Probe) {
+  claim rules.have_kept_shape(old @paste.parcels, @paste.parcels)
+
+  gluten = @culture.gluten()
   for edit parcel in @paste.parcels {
     parcel.strain = if @hand.entry is none { 0.0 } else { probe.strain_on(parcel, gluten) }
   }
-
-  if @hand.needs_the_lid_open() and not @is_being_fed() { probe } else { none }
 }
 
 // A poke empties the pockets that it opens, and leaves every other just as it was.
