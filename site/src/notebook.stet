@@ -1,9 +1,8 @@
 // A list of mischief, which ticks itself off as the player gets up to it.
-import ./culture { Age }
 import ./jar
 import ./loaf { Loaf }
-import ./paste { tick }
-import ./probe { Tool }
+import ./scores/prod { Prod }
+import ./scores/stir { Stir }
 import ./starter { Starter, flat_depth }
 
 pub table Deed | label: Str {
@@ -17,39 +16,17 @@ pub table Deed | label: Str {
   mouse_hole   | "Bake a mouse hole"
 }
 
-// A dent that's shallower than this is hard to see.
-const least_dent = 30.0
-
-// The paste is judged between these times, in seconds after the finger has let go.
-const judging_starts = 0.5
-const judging_ends = 5.0
-
 // It takes about this many units of gas to hold the paste up at the rim, and more for each parcel
 // that's been spilled.
 const gas_at_the_rim = 16_000
 const gas_for_a_spill = 30
 
-// One push into the paste. `trapped` and `surface` are from when the hand went in, and `age` and
-// `kept`, the share of that gas that was left, are from when it let go. `dent` is how far the paste
-// is below `surface` now, at its lowest. `stirred_out` is the gas that has been vented while the
-// player was moving the hand.
-data Dip {
-  tool: Tool,
-  trapped: Int,
-  surface: List<F64>,
-  age: Age = :young,
-  kept: F64 = 1.0,
-  stirred_out: Int = 0,
-  dent: F64 = 0.0,
-  deepest: F64 = 0.0,
-  seconds_out: F64 = 0.0,
-}
-
 // `walls_broken` is the latest thump's count. `was_hand_in` is from the tick before.
 // `has_reached_rim` says whether the batch has risen that far since it was fed.
 pub type Notebook {
   pub readonly done: Set<Deed> = Set(),
-  dip: Dip? = none,
+  prod: Prod? = none,
+  stir: Stir? = none,
   walls_broken: Int = 0,
   was_hand_in: Bool = false,
   has_reached_rim: Bool = false,
@@ -59,9 +36,18 @@ pub fn Notebook.new() -> Notebook { Notebook {} }
 
 // Call this after every tick.
 pub fn Notebook.watch(edit self, starter: Starter) {
-  // A bounce, a cave-in or a stir is ticked off only for a dip that has earned it.
+  claim identical(@prod, Prod.after_tick(old @prod, starter))
+  claim identical(@stir, Stir.after_tick(old @stir, starter))
+
+  // A bounce, a cave-in or a stir is ticked off just when its score has earned it.
   claim every deed in [Deed.bounce, Deed.cave_in, Deed.stir] {
-    if @done.has(deed) and not (old @done).has(deed) { @dip is some(dip) and dip.deed() == deed }
+    is_earned = match deed {
+      :bounce => @prod is some(prod) and prod.is_a_bounce()
+      :cave_in => @prod is some(prod) and prod.is_a_cave_in()
+      else => @stir is some(stir) and stir.is_earned()
+    }
+
+    @done.has(deed) == ((old @done).has(deed) or is_earned)
   }
 
   // A batch has risen from when it's first at the rim on its own gas, until it's fed.
@@ -84,33 +70,12 @@ pub fn Notebook.watch(edit self, starter: Starter) {
   // Only a bake earns the deeds for loaves.
   claim every deed in [Deed.prize, Deed.mouse_hole] { @done.has(deed) == (old @done).has(deed) }
 
-  // A feed or a change of tool cancels a dip, and a push that's held over from a pour is never one.
-  claim if @dip is some(dip) {
-    dip.tool == starter.hand.tool
-      and not starter.is_being_fed()
-      and not starter.hand.has_stood_aside
-  }
-
-  // A spoon's dip starts from nothing, and gains just what's vented while it's in and being moved.
-  claim if @dip is some(dip) and dip.tool == :spoon {
-    is_moved = starter.hand.ticks_since_moved is some(ticks) and ticks <= 30
-    gained = if is_moved and starter.hand.entry is not none { starter.vented() } else { 0 }
-    if starter.events.has(:touched) {
-      dip.stirred_out == gained
-    } else {
-      old @dip is some(was)
-        and dip.stirred_out == was.stirred_out + gained
-        and dip.trapped == was.trapped
-    }
-  }
-
   // A thump needs 30 walls, and gains none while a finger or a spoon is in the paste.
   claim @done.has(:rattle) == ((old @done).has(:rattle) or @walls_broken >= 30)
   claim if starter.hand.entry is not none {
     @walls_broken == if starter.events.has(:thumped) { 0 } else { old @walls_broken }
   }
 
-  if starter.events.has(:touched) { @begin_dip(starter) }
   @count_walls(starter)
   if @walls_broken >= 30 { @done.add(:rattle) }
 
@@ -121,13 +86,11 @@ pub fn Notebook.watch(edit self, starter: Starter) {
     if max(starter.smears.left, starter.smears.right) > jar.floor - flat_depth { @done.add(:creep) }
   }
 
-  if @dip?.tool != starter.hand.tool { @dip = none }
-  if starter.is_being_fed() or starter.hand.has_stood_aside { @dip = none }
-  if @dip is some(dip) and dip.seconds_out > judging_ends { @dip = none }
-  if edit @dip is some(dip) {
-    dip.follow(starter)
-    if dip.deed() is some(deed) { @done.add(deed) }
-  }
+  @prod = Prod.after_tick(@prod.take(), starter)
+  @stir = Stir.after_tick(@stir, starter)
+  if @prod is some(prod) and prod.is_a_bounce() { @done.add(:bounce) }
+  if @prod is some(prod) and prod.is_a_cave_in() { @done.add(:cave_in) }
+  if @stir is some(stir) and stir.is_earned() { @done.add(:stir) }
 }
 
 // Call this when a loaf is baked, and not when it's opened again.
@@ -160,58 +123,4 @@ fn Notebook.count_walls(edit self, starter: Starter) {
   }
 
   @was_hand_in = is_hand_in
-}
-
-// A finger that goes back in before the paste has settled is still making the same dent.
-fn Notebook.begin_dip(edit self, starter: Starter) {
-  tool = starter.hand.tool
-  if edit @dip is some(dip)
-      and tool == :finger
-      and dip.tool == tool
-      and dip.seconds_out < judging_starts {
-    dip.seconds_out = 0.0
-    return
-  }
-
-  // A stir counts what this tick has vented, so that's part of what there was to stir out.
-  trapped = starter.gas.trapped() + (if tool == :spoon { starter.vented() } else { 0 })
-  @dip = Dip { tool, trapped, surface: starter.surface() }
-}
-
-fn Dip.follow(edit self, starter: Starter) {
-  @dent = 0.0
-  for place, y in starter.surface() { @dent = max(@dent, y - @surface[place]) }
-  @deepest = max(@deepest, @dent)
-  if @seconds_out == 0.0 {
-    @age = starter.culture.age()
-    @kept = F64(starter.gas.trapped() + 1) / F64(@trapped + 1)
-  }
-
-  if starter.hand.entry is none {
-    @seconds_out += tick
-  } else if starter.hand.was_just_moved() {
-    @stirred_out += starter.vented()
-  }
-}
-
-fn Dip.deed(self) -> Deed? {
-  // Nobody is told that paste bounced unless it went down and came most of the way back, or that
-  // it caved in unless it's still down.
-  claim if result == Deed.bounce { @deepest >= 30.0 and @dent <= @deepest / 3.0 }
-  claim if result == Deed.cave_in { @dent >= 30.0 }
-
-  // A stir is earned on letting go, by getting out at least half of 2,000 units or more.
-  claim (result == Deed.stir)
-    == (@tool == :spoon and @seconds_out > 0.0 and 2000 <= @trapped <= 2 * @stirred_out)
-
-  had_enough_gas = @trapped >= 2000
-  has_settled = @seconds_out >= judging_starts
-  is_back = has_settled and @deepest >= least_dent and @dent <= @deepest / 3.0
-  is_down = has_settled and @dent >= least_dent
-  match (@tool, @age) {
-    (:finger, :young) if is_back and @kept > 0.85 => :bounce
-    (:finger, :sour) if is_down and had_enough_gas and @kept < 0.85 => :cave_in
-    (:spoon, _) if @seconds_out > 0.0 and had_enough_gas and 2 * @stirred_out >= @trapped => :stir
-    else => none
-  }
 }

@@ -2,6 +2,7 @@ import random
 import ./batches { aged, circling, click, fed, leave_until, rest, round_the_band }
 import ./culture { Flour }
 import ./kitchen { Speed, under_way }
+import ./paste { tick }
 import ./play { play_without_aiming }
 import ./point { Point }
 import ./scorer { Scorer }
@@ -76,32 +77,6 @@ test "a finger that's held past the end of a pour goes in, but only a fresh pres
   click(edit starter)
   notebook.follow(edit starter, 240)
   expect notebook.done == Set.of([Deed.bounce])
-}
-
-test "a prod only counts if both the surface and the gas do as its deed says" {
-  bounce = Dip {
-    tool: :finger,
-    trapped: 2000,
-    surface: [],
-    dent: 30.0,
-    deepest: 90.0,
-    seconds_out: 0.5,
-  }
-
-  expect bounce.deed() == Deed.bounce
-  expect Dip { ..bounce, dent: 31.0 }.deed() is none
-  expect Dip { ..bounce, dent: 0.0, deepest: 29.0 }.deed() is none
-  expect Dip { ..bounce, kept: 0.85 }.deed() is none
-  expect Dip { ..bounce, age: :lively }.deed() is none
-  expect Dip { ..bounce, seconds_out: 0.4 }.deed() is none
-
-  cave_in = Dip { ..bounce, age: :sour, kept: 0.84 }
-  expect cave_in.deed() == Deed.cave_in
-  expect Dip { ..cave_in, dent: 29.0 }.deed() is none
-  expect Dip { ..cave_in, kept: 0.85 }.deed() is none
-  expect Dip { ..cave_in, trapped: 1999 }.deed() is none
-  expect Dip { ..cave_in, age: :ripe }.deed() is none
-  expect Dip { ..cave_in, seconds_out: 0.4 }.deed() is none
 }
 
 test "a batch that's left alone only lifts its lid and spills" {
@@ -240,7 +215,12 @@ test "stirring counts, unless it was a feed that took the gas away" {
 }
 
 // Stirs hard for eight seconds and lets go. It returns the units that puffed out.
-fn Notebook.stir(edit self, edit starter: Starter, speed: Speed, thump_at: Int? = none) -> Int {
+fn Notebook.stir_hard(
+  edit self,
+  edit starter: Starter,
+  speed: Speed,
+  thump_at: Int? = none,
+) -> Int {
   var puffed = 0
   starter.hand.tool = :spoon
   starter.hand.press()
@@ -260,7 +240,7 @@ test "a hard stir counts at every speed, however much gas the yeast makes meanwh
   set_time_limit(5m)
   var starter = aged(6), notebook = Notebook()
   trapped = starter.gas.trapped()
-  expect notebook.stir(edit starter, each(Speed.all)) > trapped / 2
+  expect notebook.stir_hard(edit starter, each(Speed.all)) > trapped / 2
   expect notebook.done.has(:stir)
 }
 
@@ -268,24 +248,15 @@ test "a hard stir gets too little out of a four-hour batch" {
   set_time_limit(5m)
   var starter = aged(4, seed: each(1, 2)), notebook = Notebook()
   expect F64(starter.gas.trapped()).is_near(6000.0, 50.0)
-  expect 1450 < notebook.stir(edit starter, :paused) < 2550
+  expect 1450 < notebook.stir_hard(edit starter, :paused) < 2550
   expect not notebook.done.has(:stir)
 }
 
 test "a thump in the middle of a stir isn't credited with the spoon's walls" {
   set_time_limit(5m)
   var starter = aged(5), notebook = Notebook()
-  _ = notebook.stir(edit starter, :paused, thump_at: each(45, 60, 90, 240))
+  _ = notebook.stir_hard(edit starter, :paused, thump_at: each(45, 60, 90, 240))
   expect not notebook.done.has(:rattle)
-}
-
-test "a stir takes half of at least 2,000 units, and waits for the spoon to be let go" {
-  stir = Dip { tool: :spoon, trapped: 2000, surface: [], stirred_out: 1000, seconds_out: tick }
-  expect stir.deed() == Deed.stir
-  expect Dip { ..stir, trapped: 1999 }.deed() is none
-  expect Dip { ..stir, trapped: 2001, kept: 0.0 }.deed() is none
-  expect Dip { ..stir, seconds_out: 0.0 }.deed() is none
-  expect Dip { ..stir, tool: :finger }.deed() is none
 }
 
 // The last three aim the hand again and again, without moving it.
@@ -326,7 +297,8 @@ test "in any play, at any speed, deeds are ticked off just when the scorer says"
       notebook.watch(starter)
       expect (seed, moment, notebook.done.has(:stir)) == (seed, moment, scorer.has_earned_stir)
       if scorer.trapped is some(trapped) {
-        expect notebook.dip?.trapped == trapped and notebook.dip?.stirred_out == scorer.stirred_out
+        expect notebook.stir?.trapped == trapped
+          and notebook.stir?.stirred_out == scorer.stirred_out
       }
 
       expect notebook.walls_broken == scorer.walls_broken

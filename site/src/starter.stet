@@ -9,7 +9,7 @@ import ./jar
 import ./paste { Paste, parcel_count, parcels_kept, tick }
 import ./point { Point }
 import ./pour { Pour }
-import ./probe { Probe }
+import ./probe { Probe, Tool }
 import ./rules
 import ./smears { Smears }
 import ./walls
@@ -158,6 +158,11 @@ pub fn Starter.vented(self) -> Int {
 }
 
 pub fn Starter.is_being_fed(self) -> Bool { @pour.is_under_way() }
+
+// Whether the hand has this tool, in a push that's neither in a pour nor held over from one.
+pub fn Starter.can_score_with(self, tool: Tool) -> Bool {
+  @hand.tool == tool and not @is_being_fed() and not @hand.has_stood_aside
+}
 
 // Swaps most of the paste for fresh, and knocks back the rest.
 pub fn Starter.feed(edit self, flour: Flour) {
