@@ -1,11 +1,13 @@
 import random
 import ./batches { aged, circling, click, fed, leave_until, rest, round_the_band }
 import ./culture { Flour }
+import ./jar
 import ./kitchen { Speed, under_way }
 import ./paste { tick }
 import ./play { play_without_aiming }
 import ./point { Point }
 import ./scorer { Scorer }
+import ./starter { flat_depth }
 
 fn Notebook.follow(edit self, edit starter: Starter, ticks: Int, hours: F64 = 0.0) {
   for _ in 0..ticks {
@@ -301,7 +303,7 @@ test "in any play, at any speed, deeds are ticked off just when the scorer says"
           and notebook.stir?.stirred_out == scorer.stirred_out
       }
 
-      expect notebook.walls_broken == scorer.walls_broken
+      expect notebook.thump.walls_broken == scorer.walls_broken
       expect notebook.done.has(:rattle) == (scorer.walls_broken >= 30)
       if scorer.has_earned_stir { stirred.add(seed) }
       if scorer.walls_broken >= 30 { rattled.add(seed) }
