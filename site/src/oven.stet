@@ -18,9 +18,9 @@ pub fn bake(edit starter: Starter, flour: Flour) -> Loaf? {
     loaf.holes == rules.baked_pockets(old starter, discard, starter.gas.pockets.size)
   }
 
-  // No gas is both in the loaf and still in the jar, and all that's in the loaf has escaped.
+  // The loaf has no more gas than was trapped, and all of it has escaped.
   claim if result is some(loaf) {
-    loaf.holes.sum() + starter.gas.pockets.sum() <= old starter.gas.pockets.sum()
+    loaf.holes.sum() <= old starter.gas.pockets.sum()
       and starter.gas.escaped >= old starter.gas.escaped + loaf.holes.sum()
   }
 

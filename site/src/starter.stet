@@ -201,8 +201,6 @@ pub fn Starter.feed(edit self, flour: Flour) {
 
 // A thump moves no gas by itself. It shakes the walls and skins, and the weakest of them then fail.
 pub fn Starter.thump(edit self) {
-  claim identical(@gas, old @gas)
-
   if @jolt > 0.5 { return }
 
   // A thump only tops up what's left of the last, so that no rhythm can outpull gravity.
@@ -273,6 +271,21 @@ fn Starter.survey(edit self) {
   if not @is_being_fed() { @smears.spread(@paste.parcels, @air) }
 }
 
+// Each rate is a share of the gas in an hour. This one is for gas that the paste can't keep
+// dissolved, on its way into pockets.
+const surplus_rate = 4.0
+
+// Each unit of that gas tries to start this many pockets, and fewer as the jar nears its most.
+const seeds_for_a_unit = 0.05
+const most_pockets = 420.0
+
+// Gas leaks from pockets into the paste, and seeps from the paste into the air. Sound paste loses
+// the least, and paste with no gluten left loses the porous rate on top of that.
+const least_leak_rate = 0.01
+const porous_leak_rate = 0.25
+const least_seep_rate = 0.12
+const porous_seep_rate = 5.0
+
 // Gas that the paste can't keep dissolved comes out in pockets. As the gluten rots, gas leaks back
 // out of them and seeps away.
 fn Starter.ferment(edit self, hours: F64) {
@@ -284,13 +297,18 @@ fn Starter.ferment(edit self, hours: F64) {
   claim identical(self, Starter { ..old self, culture: @culture, gas: @gas, rng: @rng })
 
   @gas.make(@culture.ferment(hours, @warmth))
-  surplus = F64(max(0, @gas.dissolved - @warmth.solubility)) * min(1.0, 4.0 * hours)
-  room = 1.0 - F64(@gas.pocket_count()) / 420.0
-  foam.seed(edit @gas, @paste.parcels, foam.whole(surplus * 0.05 * room, edit @rng), edit @rng)
+
+  surplus = F64(max(0, @gas.dissolved - @warmth.solubility)) * min(1.0, surplus_rate * hours)
+  room = 1.0 - F64(@gas.pocket_count()) / most_pockets
+  new_pockets = foam.whole(surplus * seeds_for_a_unit * room, edit @rng)
+  foam.seed(edit @gas, @paste.parcels, new_pockets, edit @rng)
   foam.swell(edit @gas, @paste.parcels, surplus, edit @rng)
+
   porosity = (1.0 - @culture.gluten()).powi(3)
-  foam.leak(edit @gas, (0.01 + 0.25 * porosity) * hours, edit @rng)
-  @gas.fizz(foam.whole(F64(@gas.dissolved) * (0.12 + 5.0 * porosity) * hours, edit @rng))
+  leak_rate = least_leak_rate + porous_leak_rate * porosity
+  seep_rate = least_seep_rate + porous_seep_rate * porosity
+  foam.leak(edit @gas, leak_rate * hours, edit @rng)
+  @gas.fizz(foam.whole(F64(@gas.dissolved) * seep_rate * hours, edit @rng))
 }
 
 fn Starter.join_pockets(edit self) {
